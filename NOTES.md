@@ -1,0 +1,23 @@
+# Notes
+
+## Open questions about the spec
+
+- **Does a neighbor rule cover its mirror image?** If reflections count as the same design and
+  `fish-left` may not touch `wave`, a design could be allowed one way round and forbidden the other.
+  Here the rule then also keeps `fish-right` from `wave`, and `count` says so. If reflections count
+  as different, rules apply only as written.
+- **What is the mirror image of a motif with no partner?** Here it's the motif itself. For a lopsided
+  stamp with no partner, that can treat two different rings as one design, but never one as two.
+- **Does a ring of one place touch itself?** Here it does, where the ring closes.
+- **What makes a design "used"?** Here, only being issued as a card. Identifying a ring that a
+  visitor made up doesn't use it.
+
+## Rules that must always hold
+
+1. No two visitors get the same design: no card is a rotation of an earlier one, or a reflection
+   when those count as equal. That holds across runs, crashes and edits to the plan.
+2. No card puts two motifs side by side that should not touch, even where the ring closes.
+3. The count is exact, and the counts by symmetry add up to it.
+4. Two rings have the same standard form exactly when they're the same design.
+5. Every design has one number, from 1 to the count, and no two share one.
+6. A card is recorded before it's printed, and a recorded card is never lost.
