@@ -1,0 +1,170 @@
+// Rings of motifs, and when two of them are the same design.
+
+// A motif's position in the plan's list, which is also its place in the alphabet for standard
+// forms.
+pub type Motif = Size
+
+// The motifs around a rim, clockwise.
+pub type Ring = List<Motif>
+
+// Which rings count as the same design. Rotations always do.
+pub data Symmetry {
+  partners: List<Motif>,  // Each motif's mirror image, which may be itself.
+  has_reflections: Bool,
+} where every motif, partner in partners { partner < partners.size and partners[partner] == motif }
+
+pub fn Symmetry.mirror(self, motif: Motif) -> Motif { @partners[motif] }
+
+// Whether `b` is what one reads by starting somewhere on `a`.
+pub spec fn is_rotation(a: [Motif], b: [Motif]) -> Bool {
+  any start in 0..a.size { b == a[start..] + a[..start] }
+}
+
+// A ring as it looks in a mirror: backward, with each motif replaced by its partner.
+pub spec fn Symmetry.mirror_image(self, ring: [Motif]) -> [Motif] {
+  ring.reversed().map(motif => @partners.get(motif) else motif)
+}
+
+pub spec fn Symmetry.is_same_design(self, a: [Motif], b: [Motif]) -> Bool {
+  is_rotation(a, b) or (@has_reflections and is_rotation(@mirror_image(a), b))
+}
+
+// Of all the rings that are the same design, the standard form is the first in dictionary order.
+pub spec fn Symmetry.is_standard_form(self, ring: [Motif], form: [Motif]) -> Bool {
+  @is_same_design(ring, form) and every other: Ring {
+    if @is_same_design(ring, other) { form <= other }
+  }
+}
+
+fn rotated(ring: [Motif], start: Size) -> Ring {
+  require start <= ring.size
+  claim result == ring[start..] + ring[..start]
+
+  ring[start..] + ring[..start]
+}
+
+fn Symmetry.reflected(self, ring: [Motif]) -> Ring {
+  claim result == @mirror_image(ring)
+
+  ring.reversed().map(motif => @mirror(motif))
+}
+
+fn least_rotation(ring: [Motif]) -> Ring {
+  require ring.size > 0
+  claim is_rotation(ring, result)
+  claim every start in 0..ring.size { result <= ring[start..] + ring[..start] }
+
+  var least = rotated(ring, 0)
+  for start in 1..ring.size {
+    invariant is_rotation(ring, least)
+    invariant every earlier in 0..start { least <= ring[earlier..] + ring[..earlier] }
+
+    candidate = rotated(ring, start)
+    if candidate < least { least = candidate }
+  }
+
+  least
+}
+
+pub fn Symmetry.standard_form(self, ring: [Motif]) -> Ring {
+  require ring.size > 0
+  claim @is_standard_form(ring, result)
+
+  forward = least_rotation(ring)
+  if not @has_reflections { return forward }
+  backward = least_rotation(@reflected(ring))
+  if backward < forward { backward } else { forward }
+}
+
+// Two rings have the same standard form exactly when they're the same design.
+pub proof fn forms_identify_designs(
+  symmetry: Symmetry,
+  a: [Motif],
+  b: [Motif],
+  form_of_a: Ring,
+  form_of_b: Ring,
+) {
+  require symmetry.is_standard_form(a, form_of_a), symmetry.is_standard_form(b, form_of_b)
+  claim (form_of_a == form_of_b) == symmetry.is_same_design(a, b)
+
+  same_design_is_symmetric(symmetry, a, b)
+  same_design_is_symmetric(symmetry, b, form_of_b)
+  same_design_is_transitive(symmetry, a, form_of_a, b)
+  same_design_is_transitive(symmetry, a, b, form_of_b)
+  same_design_is_transitive(symmetry, b, a, form_of_a)
+}
+
+proof fn same_design_is_symmetric(symmetry: Symmetry, a: [Motif], b: [Motif]) {
+  claim if symmetry.is_same_design(a, b) { symmetry.is_same_design(b, a) }
+
+  rotation_is_symmetric(a, b)
+  mirror_keeps_rotation(symmetry, symmetry.mirror_image(a), b)
+  mirror_undoes_itself(symmetry, a)
+  rotation_is_symmetric(a, symmetry.mirror_image(b))
+}
+
+proof fn same_design_is_transitive(symmetry: Symmetry, a: [Motif], b: [Motif], c: [Motif]) {
+  claim if symmetry.is_same_design(a, b) and symmetry.is_same_design(b, c) {
+    symmetry.is_same_design(a, c)
+  }
+
+  mirror_undoes_itself(symmetry, a)
+  mirror_keeps_rotation(symmetry, a, b)
+  mirror_keeps_rotation(symmetry, symmetry.mirror_image(a), b)
+  rotation_is_transitive(a, b, c)
+  rotation_is_transitive(symmetry.mirror_image(a), b, c)
+  rotation_is_transitive(symmetry.mirror_image(a), symmetry.mirror_image(b), c)
+  rotation_is_transitive(a, symmetry.mirror_image(b), c)
+}
+
+proof fn rotation_is_symmetric(a: [Motif], b: [Motif]) {
+  claim if is_rotation(a, b) { is_rotation(b, a) }
+
+  prove every start in 0..a.size { is_rotation(a[start..] + a[..start], a) } by {
+    swapping_parts_rotates(a[start..], a[..start])
+  }
+}
+
+proof fn swapping_parts_rotates(front: [Motif], back: [Motif]) {
+  require front.size + back.size > 0
+  claim is_rotation(front + back, back + front)
+
+  spec whole = front + back
+  spec start = if back.size == 0 { 0 } else { front.size }
+  prove back + front == whole[start..] + whole[..start]
+}
+
+proof fn rotation_is_transitive(a: [Motif], b: [Motif], c: [Motif]) {
+  claim if is_rotation(a, b) and is_rotation(b, c) { is_rotation(a, c) }
+
+  prove every first in 0..a.size {
+    every second in 0..a.size {
+      if b == a[first..] + a[..first] and c == b[second..] + b[..second] { is_rotation(a, c) }
+    }
+  } by {
+    spec start = if first + second < a.size { first + second } else { first + second - a.size }
+    prove if b == a[first..] + a[..first] and c == b[second..] + b[..second] {
+      c == a[start..] + a[..start]
+    }
+  }
+}
+
+proof fn mirror_keeps_rotation(symmetry: Symmetry, a: [Motif], b: [Motif]) {
+  claim if is_rotation(a, b) {
+    is_rotation(symmetry.mirror_image(a), symmetry.mirror_image(b))
+  }
+
+  prove every start in 0..a.size {
+    is_rotation(symmetry.mirror_image(a), symmetry.mirror_image(a[start..] + a[..start]))
+  } by {
+    spec front = symmetry.mirror_image(a[start..])
+    spec back = symmetry.mirror_image(a[..start])
+    prove symmetry.mirror_image(a) == front + back
+    prove symmetry.mirror_image(a[start..] + a[..start]) == back + front
+    swapping_parts_rotates(front, back)
+  }
+}
+
+proof fn mirror_undoes_itself(symmetry: Symmetry, ring: [Motif]) {
+  claim symmetry.mirror_image(symmetry.mirror_image(ring)) == ring
+}

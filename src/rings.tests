@@ -1,0 +1,21 @@
+// Motifs 0 and 1 are mirror partners, and 2 is its own mirror image.
+fn fish_and_lotus(has_reflections: Bool) -> Symmetry {
+  Symmetry { partners: [1, 0, 2], has_reflections }
+}
+
+test "the standard form is the first rotation in dictionary order" {
+  symmetry = fish_and_lotus(false)
+  expect symmetry.standard_form([2, 0, 1, 0, 0]) == [0, 0, 2, 0, 1]
+  expect symmetry.standard_form([1, 0, 1, 0]) == [0, 1, 0, 1]
+  expect symmetry.standard_form([1]) == [1]
+}
+
+test "a reflection reads backward and swaps partners" {
+  symmetry = fish_and_lotus(true)
+  expect symmetry.standard_form([1]) == [0]
+  expect symmetry.standard_form([1, 1, 2, 0, 2, 2]) == [0, 0, 2, 2, 1, 2]
+
+  // Fish that face the lotus still face it in a mirror, so these are two designs.
+  expect symmetry.standard_form([0, 1, 2]) == [0, 1, 2]
+  expect symmetry.standard_form([1, 0, 2]) == [0, 2, 1]
+}
