@@ -1,0 +1,48 @@
+// A bowl's rules, and which rings follow them.
+import ./rings { Motif, Symmetry }
+
+pub type Places = Size where it >= 1
+
+pub data Bowl {
+  places: Places,
+  symmetry: Symmetry,
+  apart: Set<(Motif, Motif)>,  // The pairs that should not touch, as the educator wrote them.
+}
+
+pub fn Bowl.motif_count(self) -> Size { @symmetry.partners.size }
+
+pub fn Bowl.is_written_apart(self, a: Motif, b: Motif) -> Bool {
+  @apart.has((a, b)) or @apart.has((b, a))
+}
+
+// If reflections count as the same design, a rule covers its mirror image too. Otherwise a design
+// could be allowed one way round and forbidden the other.
+pub fn Bowl.may_touch(self, a: Motif, b: Motif) -> Bool {
+  if @is_written_apart(a, b) { return false }
+  not (@symmetry.has_reflections and @is_written_apart(@symmetry.mirror(a), @symmetry.mirror(b)))
+}
+
+// Whether a pair that the educator keeps apart is side by side, in either order, anywhere on the
+// rim. Writing the first motif again at the end closes the ring.
+pub spec fn Bowl.breaks_a_written_rule(self, ring: [Motif]) -> Bool {
+  if ring.size == 0 { return false }
+  closed = ring + [ring[0]]
+  any at in 0..ring.size {
+    @apart.has((closed[at], closed[at + 1])) or @apart.has((closed[at + 1], closed[at]))
+  }
+}
+
+// Returns the first place, counting from 0, whose motif may not touch the next one clockwise.
+pub fn Bowl.first_clash(self, ring: [Motif]) -> Size? {
+  claim if result is none { not @breaks_a_written_rule(ring) }
+  claim if result is some(place) {
+    place < ring.size and not @may_touch(ring[place], ring[(place + 1) % ring.size])
+  }
+
+  for place in 0..ring.size {
+    next = if place + 1 < ring.size { place + 1 } else { 0 }
+    if not @may_touch(ring[place], ring[next]) { return place }
+  }
+
+  none
+}
