@@ -1,0 +1,144 @@
+// Reads the educator's plan, which README.md describes, and gives motifs their names.
+import unicode
+import ./bowl { Bowl, Places }
+import ./rings { Motif, Ring, Symmetry }
+
+pub type Plan { pub readonly bowl: Bowl, names: Names }
+
+pub data PlanError { line_number: Int?, message: Text }
+
+pub fn Plan.name(self, motif: Motif) -> Str { @names.written[motif] }
+
+pub fn Plan.names_of(self, ring: Ring) -> List<Text> { ring.map(motif => @names.written[motif]) }
+
+pub fn Plan.find(self, name: Str) -> Motif? { @names.find(name) }
+
+// Splits at spaces and commas, including those that a Chinese keyboard types.
+pub fn split_words(text: Str) -> List<Text> {
+  unicode
+    .split_where(text, c => c.is_space() or c is ',' | '，' | '、')
+    .filter(word => not word.is_empty())
+    .map(word => "{word}")
+}
+
+type Names { written: List<Text> = [], by_key: Map<Text, Motif> = Map() }
+
+fn Names.find(self, name: Str) -> Motif? { @by_key.get(unicode.name_key(name)) }
+
+table Keyword | usage: Str {
+  places      | "'places' takes one whole number, 1 or more"
+  motifs      | "'motifs' takes one name or more"
+  mirror      | "'mirror' takes two motifs"
+  apart       | "'apart' takes two motifs"
+  reflections | "'reflections' takes 'same' or 'different'"
+}
+
+data Line { number: Int, keyword: Keyword, words: List<Text> }
+
+fn Line.error(self, message: Str) -> PlanError { PlanError { line_number: @number, message } }
+
+fn Line.misused(self) -> PlanError { @error(@keyword.usage) }
+
+fn Line.pair(self, names: Names) -> (Motif, Motif) {
+  [a, b] = @words else fail @misused()
+  (@motif(names, a), @motif(names, b))
+}
+
+fn Line.motif(self, names: Names, name: Str) -> Motif {
+  names.find(name) else fail @error("'{name}' isn't on a 'motifs' line")
+}
+
+// The lines may come in any order.
+pub fn parse(text: Str) -> Plan {
+  lines = read_lines(text)
+  names = read_names(lines)
+  places = read_places(lines)
+  symmetry = Symmetry {
+    partners: read_partners(lines, names),
+    has_reflections: read_reflections(lines),
+  }
+
+  apart = Set.of(lines_with(lines, :apart).map(line => line.pair(names)))
+  Plan { bowl: Bowl { places, symmetry, apart }, names }
+}
+
+fn read_lines(text: Str) -> List<Line> {
+  var lines = List<Line>()
+  for index, line in text.trim_prefix("\u{feff}").lines() {
+    number = index + 1
+    words = split_words(line.cut('#').0)
+    if words.any(word => word.char_list().any(c => c.is_unsafe_to_print())) {
+      fail PlanError { line_number: number, message: "the line has a control character" }
+    }
+
+    first = words.first() else continue
+    keyword = Keyword.from_name(first.lower_ascii()) else {
+      known = Keyword.all.map(keyword => keyword.name).join(", ")
+      fail PlanError { line_number: number, message: "'{first}' isn't one of: {known}" }
+    }
+
+    lines.push(Line { number, keyword, words: copy words[1..] })
+  }
+
+  lines
+}
+
+fn lines_with(lines: [Line], keyword: Keyword) -> List<Line> {
+  lines.filter(line => line.keyword == keyword)
+}
+
+fn single_line(lines: [Line], keyword: Keyword) -> Line? {
+  found = lines_with(lines, keyword)
+  if found.get(1) is some(second) { fail second.error("'{keyword.name}' is given twice") }
+  found.first()
+}
+
+fn missing(keyword: Keyword) -> PlanError {
+  PlanError { line_number: none, message: "there's no '{keyword.name}' line" }
+}
+
+fn read_names(lines: [Line]) -> Names {
+  var names = Names {}
+  for line in lines_with(lines, :motifs) {
+    if line.words.is_empty() { fail line.misused() }
+    for name in line.words {
+      if names.find(name) is not none { fail line.error("'{name}' is listed twice") }
+      names.by_key[unicode.name_key(name)] = names.written.size
+      names.written.push(name)
+    }
+  }
+
+  if names.written.is_empty() { fail missing(:motifs) }
+  names
+}
+
+fn read_places(lines: [Line]) -> Places {
+  line = single_line(lines, :places) else fail missing(:places)
+  [digits] = line.words else fail line.misused()
+  number = digits.to_int() else fail line.misused()
+  Places.of(number) else fail line.misused()
+}
+
+fn read_reflections(lines: [Line]) -> Bool {
+  line = single_line(lines, :reflections) else return false
+  match line.words.map(word => word.lower_ascii()) {
+    ["same"] => true
+    ["different"] => false
+    else => fail line.misused()
+  }
+}
+
+fn read_partners(lines: [Line], names: Names) -> List<Motif> {
+  var partners = Map<Motif, Motif>()
+  for line in lines_with(lines, :mirror) {
+    (a, b) = line.pair(names)
+    for (motif, partner) in [(a, b), (b, a)] {
+      earlier = partners.get_or_insert(motif, partner)
+      if earlier != partner {
+        fail line.error("'{names.written[motif]}' already mirrors '{names.written[earlier]}'")
+      }
+    }
+  }
+
+  List.filled_by(names.written.size, motif => partners.get(motif) else motif)
+}

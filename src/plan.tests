@@ -1,0 +1,64 @@
+test "reads every kind of line, in any order" {
+  plan = parse("""
+    # A comment.
+    apart wave fish-left  # Another.
+    mirror fish-left fish-right
+    motifs fish-left fish-right
+
+    motifs wave
+    reflections same
+    places 6
+    """)
+
+  expect plan.bowl == Bowl {
+    places: 6,
+    symmetry: Symmetry { partners: [1, 0, 2], has_reflections: true },
+    apart: Set.of([(2, 0)]),
+  }
+
+  expect plan.names_of([2, 0]) == ["wave", "fish-left"]
+}
+
+test "reflections are different designs unless the plan says otherwise" {
+  expect not parse("places 2\nmotifs a").bowl.symmetry.has_reflections
+  expect not parse("places 2\nmotifs a\nreflections different").bowl.symmetry.has_reflections
+}
+
+test "reads what editors and keyboards produce" {
+  plan = parse("\u{feff}Places\t3\r\nmotifs 莲，鱼、云\u{3000}Café, wave\r\n")
+  expect plan.names_of([0, 1, 2, 3, 4]) == ["莲", "鱼", "云", "Café", "wave"]
+  expect plan.find("CAFE\u{301}") == 3
+}
+
+fn problem(text: Str) -> Text {
+  _ = parse(text) catch e { return "{e.line_number else 0}: {e.message}" }
+  "no problem"
+}
+
+test "says what's wrong, and on which line" {
+  expect problem("") == "0: there's no 'motifs' line"
+  expect problem("motifs a") == "0: there's no 'places' line"
+  expect problem("motifs a\nplaces {each("", "0", "-1", "2.5", "2 3", "99999999999999999999")}")
+    == "2: 'places' takes one whole number, 1 or more"
+}
+
+test "refuses a line that's unclear or contradicts another" {
+  start = "places 3\nmotifs a b c\n"
+  expect problem(start + "places 3") == "3: 'places' is given twice"
+  expect problem(start + "motifs") == "3: 'motifs' takes one name or more"
+  expect problem(start + "motifs A") == "3: 'A' is listed twice"
+  expect problem(start + "motifs \u{1b}x") == "3: the line has a control character"
+  expect problem(start + "apart a d") == "3: 'd' isn't on a 'motifs' line"
+  expect problem(start + "apart a b c") == "3: 'apart' takes two motifs"
+  expect problem(start + "mirror a b\nmirror c b") == "4: 'b' already mirrors 'a'"
+  expect problem(start + "mirror a a\nmirror a b") == "4: 'a' already mirrors 'a'"
+  expect problem(start + "mirror a b\nmirror b a") == "no problem"
+  expect problem(start + "reflections yes") == "3: 'reflections' takes 'same' or 'different'"
+  expect problem(start + "touch a b").starts_with("3: 'touch' isn't one of: places, motifs")
+}
+
+test "a damaged plan is read or refused, and never causes a panic" (position: u8, new_byte: u8) {
+  var text = copy "places 4\nmotifs a b c\nmirror a b\napart a c\nreflections same # note".bytes
+  text[Int(position) % text.size] = new_byte
+  _ = problem(text.utf8_lossy())
+}
