@@ -1,0 +1,81 @@
+// A slow model, written from the spec's words. It tries every ring, and calls none of the code.
+import ./bowl { Bowl }
+import ./rings { Ring, Symmetry }
+
+type SmallMotif = Int where 0 <= it <= 3
+type MotifCount = Int where 1 <= it <= 4
+type SmallPlaces = Int where 1 <= it <= 12
+type Pairs = List<(SmallMotif, SmallMotif)> where it.size <= 4
+
+// The generated description of a bowl that's small enough for the model.
+pub data Sketch {
+  motif_count: MotifCount,
+  places: SmallPlaces,
+  mirrors: Pairs,
+  apart: Pairs,
+  has_reflections: Bool,
+}
+
+pub fn Sketch.bowl(self) -> Bowl {
+  count = @motif_count
+  var partners = List.filled_by(count, motif => Size(motif))
+  for (first, second) in @mirrors {
+    (a, b) = (first % count, second % count)
+    if partners[a] == a and partners[b] == b { partners.swap(a, b) }
+  }
+
+  max_places = [12, 12, 7, 6][count - 1]  // These give at most 4,096 rings.
+  Bowl {
+    places: (@places - 1) % max_places + 1,
+    symmetry: Symmetry { partners, has_reflections: @has_reflections },
+    apart: Set.of(@apart.map(((a, b)) => (Size(a % count), Size(b % count)))),
+  }
+}
+
+pub fn turns(ring: Ring) -> List<Ring> {
+  List.filled_by(
+    ring.size,
+    start => List.filled_by(ring.size, at => ring[(start + at) % ring.size]),
+  )
+}
+
+pub fn in_mirror(bowl: Bowl, ring: Ring) -> Ring {
+  List.filled_by(ring.size, at => bowl.symmetry.partners[ring[ring.size - 1 - at]])
+}
+
+// Every ring that counts as the same design.
+pub fn views(bowl: Bowl, ring: Ring) -> List<Ring> {
+  if bowl.symmetry.has_reflections {
+    turns(ring) + turns(in_mirror(bowl, ring))
+  } else {
+    turns(ring)
+  }
+}
+
+// Every neighboring pair is at the ends of some view.
+pub fn is_allowed(bowl: Bowl, ring: Ring) -> Bool {
+  views(bowl, ring).all(view => {
+    (first, last) = (view[0], view[view.size - 1])
+    not bowl.apart.has((first, last)) and not bowl.apart.has((last, first))
+  })
+}
+
+// Returns the first ring of each design, in dictionary order.
+pub fn designs(bowl: Bowl) -> List<Ring> {
+  base = bowl.symmetry.partners.size
+  var found = List<Ring>(), seen = Set<Ring>()
+  for code in 0..base.pow(bowl.places) {
+    ring = List.filled_by(bowl.places, at => Size(code / base.pow(bowl.places - 1 - at) % base))
+    if seen.has(ring) { continue }
+    seen.extend(views(bowl, ring))
+    if is_allowed(bowl, ring) { found.push(ring) }
+  }
+
+  found
+}
+
+// A bowl with no neighbor rules, whose motifs are their own mirror images.
+pub fn plain_bowl(motif_count: Size, places: Size, has_reflections: Bool) -> Bowl {
+  partners = List.filled_by(motif_count, motif => Size(motif))
+  Bowl { places, symmetry: Symmetry { partners, has_reflections }, apart: Set() }
+}
