@@ -79,3 +79,6 @@ pub fn plain_bowl(motif_count: Size, places: Size, has_reflections: Bool) -> Bow
   partners = List.filled_by(motif_count, motif => Size(motif))
   Bowl { places, symmetry: Symmetry { partners, has_reflections }, apart: Set() }
 }
+
+// A ring that repeats r times is unchanged by exactly r turns.
+pub fn repeats(ring: Ring) -> Int { turns(ring).count(turned => turned == ring) }
