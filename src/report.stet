@@ -1,0 +1,69 @@
+// The text that the commands print.
+import big { Nat }
+import unicode
+import ./burnside { Move }
+import ./census { Census, Group }
+import ./plan { Plan }
+
+pub fn with_commas(number: Nat) -> Text { number.decimal().with_commas() }
+
+pub fn counts(plan: Plan, census: Census) -> Text {
+  [rules_section(plan), burnside_section(census), repeats_section(census)].join("\n")
+}
+
+fn rules_section(plan: Plan) -> Text {
+  bowl = plan.bowl
+  places = bowl.places.with_noun("place", "places")
+  motifs = bowl.motif_count().with_noun("motif", "motifs")
+  moves = if bowl.symmetry.has_reflections { "Rotations and reflections" } else { "Rotations" }
+  var text = "{places}, {motifs}. {moves} count as the same design.\n"
+  for a in 0..bowl.motif_count() {
+    for b in a..bowl.motif_count() {
+      if bowl.may_touch(a, b) { continue }
+      why = if bowl.is_written_apart(a, b) { "" } else { " (the mirror image of a rule)" }
+      text.add("Kept apart: {plan.name(a)} and {plan.name(b)}{why}\n")
+    }
+  }
+
+  text
+}
+
+fn burnside_section(census: Census) -> Text {
+  var rows: List<List<Text>> = [["Symmetry", "How many", "Rings that each leaves unchanged"]]
+  for term in census.terms {
+    rows.push([move_name(term.move), "{term.symmetries}", with_commas(term.unchanged)])
+  }
+
+  sum = with_commas(burnside.total_unchanged(census.terms))
+  average = "{sum} / {burnside.symmetry_count(census.terms)} = {with_commas(census.total)}"
+  unicode.format_table(rows, [:left, :right, :right]) + "Distinct designs: {average}\n"
+}
+
+fn move_name(move: Move) -> Text {
+  match move {
+    :turn(1) => "no turn"
+    :turn(order) => "{order}-fold turn"
+    :reflect(:two_places) => "mirror through two places"
+    :reflect(:two_gaps) => "mirror through two gaps"
+    :reflect(:place_and_gap) => "mirror through a place and a gap"
+  }
+}
+
+fn repeats_section(census: Census) -> Text {
+  var heading: List<Text> = ["Repeats", "Designs"]
+  if census.groups.any(group => group.mirrored is not none) { heading.push("Own mirror image") }
+  var rows: List<List<Text>> = [heading]
+  for group in census.groups { rows.push(group_row(group)) }
+  rows.push(["total", with_commas(census.total)])
+  unicode.format_table(rows, [:left, :right, :right])
+}
+
+fn group_row(group: Group) -> List<Text> {
+  var row: List<Text> = [how_often(group.repeats), with_commas(group.designs)]
+  if group.mirrored is some(mirrored) { row.push(with_commas(mirrored)) }
+  row
+}
+
+fn how_often(repeats: Int) -> Text {
+  if repeats == 1 { "no repeat" } else { "{repeats} times" }
+}
