@@ -1,9 +1,11 @@
-// Turns a bowl's rules into a graph whose closed walks are the rings that follow them, so that
-// rings can be counted without being listed. A node is the motif that was stamped last.
+// Turns a bowl's rules into a graph whose closed walks are the rings that follow them, one walk for
+// each ring, so that rings can be counted without being listed.
+//
+// The graph can also leave out the designs that come before a floor, which is how they're numbered.
 import big { Nat }
 import ./bowl { Bowl, Places }
 import ./rings { Motif }
-import ./walks { Graph }
+import ./walks { Graph, Node }
 
 // Where one end of a mirror line crosses the rim.
 pub type Crossing = place | gap
@@ -15,18 +17,49 @@ pub table Axis  | start: Crossing | end: Crossing {
   place_and_gap | :place          | :gap
 }
 
-pub type RingGraph { bowl: read Bowl, graph: Graph }
+// A design is left out if it can be read, from any place, as coming before these motifs in
+// dictionary order. They have to be a Lyndon word, which is one that comes strictly before all its
+// other rotations.
+data Floor { word: List<Motif> }
 
-pub fn RingGraph.new(bowl: Bowl) -> RingGraph {
-  motifs = List.filled_by(bowl.motif_count(), motif => motif)
-  successors =
-    motifs.map(last => motifs.filter(next => bowl.may_touch(last, next)).map(next => Motif(next)))
-  RingGraph { bowl, graph: Graph { successors } }
+// Reads one more motif, when the last `matched` were the start of the word. Returns none if that
+// reading is now below the floor. Because the word is a Lyndon word, a reading that rises above it
+// takes all the shorter matches with it, and a full match can start again from 0.
+fn Floor.read(self, matched: Size, motif: Motif) -> Size? {
+  if motif < @word[matched] { return none }
+  if motif > @word[matched] or matched + 1 == @word.size { 0 } else { matched + 1 }
+}
+
+// What's known at a gap between two places.
+data State {
+  last: Motif,     // The motif before the gap.
+  forward: Size,   // How much of the floor has been matched by reading clockwise up to the gap.
+  backward: Size,  // The same, for reading the mirror image from the other side. It's 0 if unused.
+}
+
+pub type RingGraph {
+  bowl: read Bowl,
+  floor: Floor,
+  states: List<State> = [],
+  nodes: Map<State, Node> = Map(),
+  graph: Graph = Graph { successors: [] },
+  hub_count: Size = 0,
+  after_mirror_place: List<Node> = [],
+  after_mirror_gap: List<Node> = [],
+}
+
+// No design comes before the first motif, so by default none is left out.
+pub fn RingGraph.new(bowl: Bowl, floor: [Motif] = [0]) -> RingGraph {
+  var built = RingGraph { bowl, floor: Floor { word: copy floor } }
+  built.add_hubs()
+  if bowl.symmetry.has_reflections { built.add_mirror_starts() }
+  built.add_edges()
+  built
 }
 
 // Returns how many rings there are of each size up to `places`, counting every rotation.
 pub fn RingGraph.rings_by_size(self, places: Places) -> List<Nat> {
-  @graph.closed_walks(@bowl.motif_count(), places)
+  @graph.closed_walks(@hub_count, places)
 }
 
 // Returns how many rings a mirror line leaves unchanged. Such a ring is fixed by the half that runs
@@ -35,31 +68,108 @@ pub fn RingGraph.mirrored_rings(self, places: Places, axis: Axis) -> Nat {
   require @bowl.symmetry.has_reflections
   require (places % 2 == 1) == (axis == :place_and_gap)
 
-  var starts = List<Motif>()
-  for motif in 0..@bowl.motif_count() {
-    if @can_start(axis.start, motif) { starts.push(motif) }
+  starts = match axis.start {
+    :place => @after_mirror_place
+    :gap => @after_mirror_gap
   }
 
   var total = Nat.zero()
-  for last, count in @graph.walks_from(starts, (places - 1) / 2) {
-    total = total.add(count.mul(Nat.from_u64(u64(@ways_to_end(axis.end, last)))))
+  for node, count in @graph.walks_from(starts, (places - 1) / 2) {
+    total = total.add(count.mul(Nat.from_u64(u64(@ways_to_end(axis.end, @states[node])))))
   }
 
   total
 }
 
-// A motif on the line is its own mirror image, and one beside the line touches its mirror image.
-fn RingGraph.can_start(self, crossing: Crossing, first: Motif) -> Bool {
-  image = @bowl.symmetry.mirror(first)
-  match crossing {
-    :place => image == first
-    :gap => @bowl.may_touch(image, first)
+fn RingGraph.node(edit self, state: State) -> Node {
+  if @nodes.get(state) is some(known) { return known }
+  @nodes[state] = @states.size
+  @states.push(state)
+  @states.size - 1
+}
+
+// Each step lowers `backward` until it's 0, so every cycle has one of these states. Most cycles
+// have one where `forward` is 0 too, and putting those first leaves little for the rest to count.
+fn RingGraph.add_hubs(edit self) {
+  for last in 0..@bowl.motif_count() { _ = @node(State { last, forward: 0, backward: 0 }) }
+  for forward in 1..@floor.word.size {
+    _ = @node(State { last: @floor.word[forward - 1], forward, backward: 0 })
+  }
+
+  @hub_count = @states.size
+}
+
+// Adds the states that can follow the first motif of a mirrored ring's half. The two readings swap
+// across a mirror line. A motif on the line is its own mirror image, and one beside the line
+// touches its mirror image.
+fn RingGraph.add_mirror_starts(edit self) {
+  for first in 0..@bowl.motif_count() {
+    image = @bowl.symmetry.mirror(first)
+    for matched in 0..@floor.word.size {
+      if image == first and @floor.read(matched, first) is some(forward) {
+        node = @node(State { last: first, forward, backward: matched })
+        @after_mirror_place.push(node)
+      }
+
+      for state in @next_states(State { last: image, forward: matched, backward: matched }, first) {
+        node = @node(state)
+        @after_mirror_gap.push(node)
+      }
+    }
   }
 }
 
-fn RingGraph.ways_to_end(self, crossing: Crossing, last: Motif) -> Size {
+fn RingGraph.ways_to_end(self, crossing: Crossing, state: State) -> Size {
   match crossing {
-    :place => @graph.successors[last].count(next => @bowl.symmetry.mirror(next) == next)
-    :gap => if @bowl.may_touch(last, @bowl.symmetry.mirror(last)) { 1 } else { 0 }
+    :gap => {
+      touches_image = @bowl.may_touch(state.last, @bowl.symmetry.mirror(state.last))
+      if touches_image and state.forward == state.backward { 1 } else { 0 }
+    }
+    :place => {
+      var ways = 0
+      for motif, image in @bowl.symmetry.partners {
+        fits = image == motif and @floor.read(state.forward, motif) == state.backward
+        if fits and @bowl.may_touch(state.last, motif) { ways += 1 }
+      }
+
+      ways
+    }
   }
+}
+
+// Follows each state's steps, which adds the states that they lead to, until none is new.
+fn RingGraph.add_edges(edit self) {
+  while @graph.successors.size < @states.size {
+    state = @states[@graph.successors.size]
+    var successors = List<Node>()
+    for motif in 0..@bowl.motif_count() {
+      for next in @next_states(state, motif) { successors.push(@node(next)) }
+    }
+
+    @graph.successors.push(successors)
+  }
+}
+
+// The mirror image is read against the walk, so a step has to guess the `backward` that it leads
+// to. Only the right guesses lead round to the start again.
+fn RingGraph.next_states(self, state: State, motif: Motif) -> List<State> {
+  forward = @floor.read(state.forward, motif) else return []
+  if not @bowl.may_touch(state.last, motif) { return [] }
+  if not @bowl.symmetry.has_reflections { return [State { last: motif, forward, backward: 0 }] }
+
+  image = @bowl.symmetry.mirror(motif)
+  (low, high) = if state.backward == 0 {
+    (0, @floor.word.size)
+  } else {
+    (state.backward - 1, state.backward)
+  }
+
+  var next = List<State>()
+  for backward in low..high {
+    if @floor.read(backward, image) == state.backward {
+      next.push(State { last: motif, forward, backward })
+    }
+  }
+
+  next
 }

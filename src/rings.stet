@@ -76,6 +76,15 @@ pub fn Symmetry.standard_form(self, ring: [Motif]) -> Ring {
   if backward < forward { backward } else { forward }
 }
 
+// Returns the size of the shortest run of motifs that makes up the ring when it's repeated.
+pub fn unit_size(ring: [Motif]) -> Size {
+  for size in 1..ring.size {
+    if ring.size % size == 0 and ring[size..] == ring[..ring.size - size] { return size }
+  }
+
+  ring.size
+}
+
 // Two rings have the same standard form exactly when they're the same design.
 pub proof fn forms_identify_designs(
   symmetry: Symmetry,

@@ -19,3 +19,9 @@ test "a reflection reads backward and swaps partners" {
   expect symmetry.standard_form([0, 1, 2]) == [0, 1, 2]
   expect symmetry.standard_form([1, 0, 2]) == [0, 2, 1]
 }
+
+test "a unit has to go round a whole number of times" {
+  expect unit_size([0, 0, 0]) == 1
+  expect unit_size([0, 1, 0, 1, 0, 1]) == 2
+  expect unit_size([0, 1, 0, 1, 0]) == 5
+}
