@@ -24,3 +24,62 @@ pub fn Catalog.number_of(self, ring: Ring) -> Nat {
   form = @bowl.symmetry.standard_form(ring)
   @count_before(form[..rings.unit_size(form)]).add(Nat.from_u64(1))
 }
+
+pub fn Catalog.has_number(self, number: Nat) -> Bool {
+  not number.is_zero() and number.compare(@total) <= 0
+}
+
+// Returns the standard form of the design that has this number.
+pub fn Catalog.design(self, number: Nat) -> Ring {
+  require @has_number(number)
+
+  var found = List<Ring>()
+  @each_design(number, number, (_, ring) => found.push(ring))
+  [ring] = found else panic("a number doesn't have exactly one design")
+  ring
+}
+
+// Visits the designs from number `first` to `last`, in order, as far as there are any. It keeps
+// halving the dictionary, and skips each half that has none of those numbers.
+pub fn Catalog.each_design<E>(self, first: Nat, last: Nat, visit: fn(Nat, Ring) fails E) {
+  whole = Section { low: 0, high: @bowl.motif_count(), before: Nat.zero(), through: @total }
+  var pending: List<Section> = [whole]
+  while pending.pop() is some(section) {
+    if not section.has_any_of(first, last) { continue }
+    if section.prefix.size == @bowl.places {
+      visit(section.through, section.prefix)
+    } else if section.high - section.low == 1 {
+      pending.push(section.extended(@bowl.motif_count()))
+    } else {
+      middle = (section.low + section.high) / 2
+      split = @count_before(section.prefix + [middle])
+      pending.push(Section { ..section, low: middle, before: split })
+      pending.push(Section { ..section, high: middle, through: split })
+    }
+  }
+}
+
+// The designs that start with `prefix`, and then a motif from `low` up to but not including `high`.
+// Their numbers are above `before`, and go up to `through`.
+data Section {
+  prefix: Ring = [],
+  period: Size = 0,  // The prefix repeats a Lyndon word of this size, and may stop partway through.
+  low: Motif,
+  high: Motif,
+  before: Nat,
+  through: Nat,
+}
+
+fn Section.has_any_of(self, first: Nat, last: Nat) -> Bool {
+  @before != @through and @before.compare(last) < 0 and first.compare(@through) <= 0
+}
+
+// Moves the one motif that can come next into the prefix. In a standard form, the motif after that
+// can't be lower than the one that continues the period, and any higher one ends a Lyndon word. So
+// every floor that `each_design` makes is one.
+fn Section.extended(self, motif_count: Size) -> Section {
+  prefix = @prefix + [@low]
+  keeps_period = @period > 0 and @low == @prefix[@prefix.size - @period]
+  period = if keeps_period { @period } else { prefix.size }
+  Section { ..self, prefix, period, low: prefix[prefix.size - period], high: motif_count }
+}

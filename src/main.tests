@@ -46,6 +46,27 @@ test "count shows the rules, Burnside's average and the groups" with scenarios {
   })
 }
 
+test "list numbers the standard forms" with scenarios {
+  with_tool(() => {
+    expect run_command("list plan") == printed("""
+      1\tlotus left lotus left
+      2\tlotus left lotus right
+      3\tlotus left right left
+      4\tleft right left right
+      """)
+    expect run_command("list plan --from 4") == printed("4\tleft right left right")
+    expect run_command("list plan --from 2 --limit 1") == CommandResult {
+      stdout: "2\tlotus left lotus right\n",
+      stderr: "bowl: that's up to number 2, of 4 designs; see --from and --limit\n",
+    }
+
+    expect run_command("list plan --from 5")
+      == failed(1, "there's no design 5, since the plan has 4 designs")
+    expect run_command("list plan --from 0").exit_code == 1
+    expect run_command("list plan --limit 0").exit_code == 2
+  })
+}
+
 test "a plan that can't be used is reported" with scenarios {
   with_tool(() => {
     expect run_command("count gone") == failed(2, "gone: no such file or folder")
