@@ -40,9 +40,10 @@ data State {
 pub type RingGraph {
   bowl: read Bowl,
   floor: Floor,
+  stand_ins: List<Motif>,
   states: List<State> = [],
   nodes: Map<State, Node> = Map(),
-  graph: Graph = Graph { successors: [] },
+  graph: Graph = Graph { edges: [] },
   hub_count: Size = 0,
   after_mirror_place: List<Node> = [],
   after_mirror_gap: List<Node> = [],
@@ -50,7 +51,7 @@ pub type RingGraph {
 
 // No design comes before the first motif, so by default none is left out.
 pub fn RingGraph.new(bowl: Bowl, floor: [Motif] = [0]) -> RingGraph {
-  var built = RingGraph { bowl, floor: Floor { word: copy floor } }
+  var built = RingGraph { bowl, floor: Floor { word: copy floor }, stand_ins: stand_ins(bowl) }
   built.add_hubs()
   if bowl.symmetry.has_reflections { built.add_mirror_starts() }
   built.add_edges()
@@ -81,7 +82,20 @@ pub fn RingGraph.mirrored_rings(self, places: Places, axis: Axis) -> Nat {
   total
 }
 
-fn RingGraph.node(edit self, state: State) -> Node {
+// Returns, for each motif, the first that may touch just the same motifs. A state only needs to
+// know that one, so a large set of stamps with few rules still makes a small graph.
+fn stand_ins(bowl: Bowl) -> List<Motif> {
+  var first_with = Map<List<Bool>, Motif>(), found = List<Motif>()
+  for motif in 0..bowl.motif_count() {
+    neighbors = List.filled_by(bowl.motif_count(), other => bowl.may_touch(motif, other))
+    found.push(first_with.get_or_insert(neighbors, motif))
+  }
+
+  found
+}
+
+fn RingGraph.node(edit self, exact: State) -> Node {
+  state = State { ..exact, last: @stand_ins[exact.last] }
   if @nodes.get(state) is some(known) { return known }
   @nodes[state] = @states.size
   @states.push(state)
@@ -139,14 +153,14 @@ fn RingGraph.ways_to_end(self, crossing: Crossing, state: State) -> Size {
 
 // Follows each state's steps, which adds the states that they lead to, until none is new.
 fn RingGraph.add_edges(edit self) {
-  while @graph.successors.size < @states.size {
-    state = @states[@graph.successors.size]
+  while @graph.edges.size < @states.size {
+    state = @states[@graph.edges.size]
     var successors = List<Node>()
     for motif in 0..@bowl.motif_count() {
       for next in @next_states(state, motif) { successors.push(@node(next)) }
     }
 
-    @graph.successors.push(successors)
+    @graph.edges.push(walks.edges_to(successors))
   }
 }
 

@@ -3,8 +3,20 @@ import big { Nat }
 
 pub type Node = Size
 
-// A node that's listed twice as a successor can be reached in two ways.
-pub data Graph { successors: List<List<Node>> }
+// Stands for this many parallel edges.
+pub data Edge { to: Node, ways: u64 }
+
+pub data Graph { edges: List<List<Edge>> }
+
+// Returns an Edge for each distinct node, with a way for each time that it's listed.
+pub fn edges_to(nodes: [Node]) -> List<Edge> {
+  var edges = List<Edge>()
+  for run in nodes.sorted().chunks_by(node => node) {
+    edges.push(Edge { to: run[0], ways: u64(run.size) })
+  }
+
+  edges
+}
 
 // How many walks end at each node. Nodes where none do are left out.
 type Tally = Map<Node, Nat>
@@ -73,8 +85,10 @@ fn closed_walks_from_loops(all_loops: [Loops], max_length: Size) -> List<Nat> {
 fn Graph.step(self, tally: Tally, lowest: Node) -> Tally {
   var next = Tally()
   for node, count in tally {
-    for successor in @successors[node] {
-      if successor >= lowest { add_to(edit next, successor, count) }
+    for edge in @edges[node] {
+      if edge.to >= lowest {
+        add_to(edit next, edge.to, count.mul(Nat.from_u64(edge.ways)))
+      }
     }
   }
 
