@@ -74,9 +74,11 @@ pub fn RingGraph.mirrored_rings(self, places: Places, axis: Axis) -> Nat {
     :gap => @after_mirror_gap
   }
 
+  halves = @graph.walks_from(starts, (places - 1) / 2)
   var total = Nat.zero()
-  for node, count in @graph.walks_from(starts, (places - 1) / 2) {
-    total = total.add(count.mul(Nat.from_u64(u64(@ways_to_end(axis.end, @states[node])))))
+  for node in halves.nodes {
+    endings = @ways_to_end(axis.end, @states[node])
+    total = total.add(halves.count(node).mul(Nat.from_u64(u64(endings))))
   }
 
   total

@@ -1,10 +1,11 @@
 // Counts the walks in a directed graph, exactly.
 import big { Nat }
+import ./tally { Tally }
 
 pub type Node = Size
 
 // Stands for this many parallel edges.
-pub data Edge { to: Node, ways: u64 }
+pub data Edge { to: Node, ways: Size }
 
 pub data Graph { edges: List<List<Edge>> }
 
@@ -12,20 +13,17 @@ pub data Graph { edges: List<List<Edge>> }
 pub fn edges_to(nodes: [Node]) -> List<Edge> {
   var edges = List<Edge>()
   for run in nodes.sorted().chunks_by(node => node) {
-    edges.push(Edge { to: run[0], ways: u64(run.size) })
+    edges.push(Edge { to: run[0], ways: run.size })
   }
 
   edges
 }
 
-// How many walks end at each node. Nodes where none do are left out.
-type Tally = Map<Node, Nat>
-
-// Returns the number of walks of this many steps from one of `starts` to each node that they reach.
-pub fn Graph.walks_from(self, starts: [Node], steps: Size) -> Map<Node, Nat> {
-  var tally = Tally()
-  for start in starts { add_to(edit tally, start, Nat.from_u64(1)) }
-  for _ in 0..steps { tally = @step(tally, 0) }
+// Returns how many walks of this many steps lead from one of `starts` to each node.
+pub fn Graph.walks_from(self, starts: [Node], steps: Size) -> Tally {
+  var tally = Tally(@edges.size), spare = Tally(@edges.size)
+  for start in starts { tally.increment(start) }
+  for _ in 0..steps { @step(edit tally, edit spare, from: 0, to: 0) }
   tally
 }
 
@@ -50,12 +48,13 @@ data Loops { length: Size, count: Nat }
 
 // Returns the hub's loops, shortest first.
 fn Graph.loops(self, hub: Node, max_length: Size) -> List<Loops> {
-  var loops = List<Loops>(), tally = Tally()
-  tally[hub] = Nat.from_u64(1)
+  var loops = List<Loops>(), tally = Tally(@edges.size), spare = Tally(@edges.size)
+  tally.increment(hub)
   for length in 1..=max_length {
-    tally = @step(tally, hub)
-    if tally.swap_remove(hub) is some(count) { loops.push(Loops { length, count }) }
-    if tally.is_empty() { break }
+    @step(edit tally, edit spare, from: if length == 1 { hub } else { hub + 1 }, to: hub)
+    if tally.nodes.is_empty() { break }
+    count = tally.count(hub)
+    if not count.is_zero() { loops.push(Loops { length, count }) }
   }
 
   loops
@@ -81,21 +80,16 @@ fn closed_walks_from_loops(all_loops: [Loops], max_length: Size) -> List<Nat> {
   closed
 }
 
-// Extends each walk by one step, to any node from `lowest` up.
-fn Graph.step(self, tally: Tally, lowest: Node) -> Tally {
-  var next = Tally()
-  for node, count in tally {
+// Extends each walk by one step, leaving out the steps that start below node `from` or end below
+// node `to`. `spare` only lends its memory.
+fn Graph.step(self, edit tally: Tally, edit spare: Tally, from: Node, to: Node) {
+  spare.clear()
+  for node in tally.nodes {
+    if node < from { continue }
     for edge in @edges[node] {
-      if edge.to >= lowest {
-        add_to(edit next, edge.to, count.mul(Nat.from_u64(edge.ways)))
-      }
+      if edge.to >= to { spare.add(edge.to, tally, node, edge.ways) }
     }
   }
 
-  next
-}
-
-fn add_to(edit tally: Tally, node: Node, count: Nat) {
-  edit total = tally.get_or_insert(node, Nat.zero())
-  total = total.add(count)
+  swap(edit tally, edit spare)
 }

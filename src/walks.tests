@@ -27,12 +27,12 @@ test "the counts match following every walk" (edges: Edges) {
     expect "{closed[steps]}" == "{[0, 1, 2, 3].sum(node => count_walks(edges, node, node, steps))}"
 
     expected = 2 * count_walks(edges, 0, 3, steps) + count_walks(edges, 1, 3, steps)
-    expect "{graph.walks_from([0, 1, 0], steps).get(3) else Nat.zero()}" == "{expected}"
+    expect "{graph.walks_from([0, 1, 0], steps).count(3)}" == "{expected}"
   }
 }
 
 test "counts don't overflow" {
   graph = Graph { edges: List.filled(3, edges_to([0, 1, 2])) }
   expect graph.closed_walks(3, 200)[200] == Nat.from_u64(3).pow(200)
-  expect graph.walks_from([0], 200).get(1) == Nat.from_u64(3).pow(199)
+  expect graph.walks_from([0], 200).count(1) == Nat.from_u64(3).pow(199)
 }
