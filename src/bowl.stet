@@ -46,3 +46,7 @@ pub fn Bowl.first_clash(self, ring: [Motif]) -> Size? {
 
   none
 }
+
+pub fn Bowl.is_design(self, ring: [Motif]) -> Bool {
+  ring.size == @places and @first_clash(ring) is none
+}

@@ -18,7 +18,7 @@ fn Catalog.count_before(self, floor: [Motif]) -> Nat {
 
 // Returns the number of the design that this ring shows, however it's turned.
 pub fn Catalog.number_of(self, ring: Ring) -> Nat {
-  require ring.size == @bowl.places, @bowl.first_clash(ring) is none
+  require @bowl.is_design(ring)
 
   // A standard form's shortest unit is a Lyndon word, and no other design starts with it earlier.
   form = @bowl.symmetry.standard_form(ring)

@@ -1,0 +1,130 @@
+// Picks designs that nobody has been given. The catalog only proposes rings, and `Picks.offer`
+// decides, so a slip in the counting could never put a bad or repeated design on a card.
+import big { Nat }
+import random { Rng }
+import ./bowl { Bowl }
+import ./catalog { Catalog }
+import ./rings { Ring }
+
+pub data TooFewLeft { left: Nat }
+
+spec fn fits(bowl: Bowl, ring: Ring) -> Bool {
+  ring.size == bowl.places and not bowl.breaks_a_written_rule(ring)
+}
+
+// Whether each ring fits the bowl, and is a different design from every other, old or new.
+pub spec fn are_fresh(bowl: Bowl, earlier: [Ring], picked: [Ring]) -> Bool {
+  every at, ring in picked {
+    fits(bowl, ring)
+      and every other in earlier { not bowl.symmetry.is_same_design(other, ring) }
+      and every before in 0..at { not bowl.symmetry.is_same_design(picked[before], ring) }
+  }
+}
+
+// Returns the standard forms of unused designs, each as likely as any other, or none at all if
+// there aren't enough. `earlier` may have repeats, and rings that the rules no longer allow.
+pub fn pick(bowl: Bowl, earlier: [Ring], wanted: Size, edit rng: Rng) -> List<Ring> {
+  require every ring in earlier { ring.size == bowl.places }
+  claim if succeeds { result.size == wanted and are_fresh(bowl, earlier, result) }
+
+  catalog = Catalog(bowl)
+  var picks = Picks(bowl, earlier)
+  used = picks.forms.count(form => bowl.is_design(form))
+  left = catalog.total.checked_sub(nat(used)) else panic("more designs are used than exist")
+  if left.compare(nat(wanted)) < 0 { fail TooFewLeft { left } }
+
+  // Guessing works at least half the time, unless there are few enough designs to list them all.
+  is_crowded = catalog.total.compare(nat(2 * (used + wanted))) <= 0
+  var deck = if is_crowded { shuffled_designs(catalog, edit rng) } else { List<Ring>() }
+  while picks.picked.size < wanted {
+    invariant identical(picks.bowl, bowl)
+      and picks.earlier == earlier
+      and picks.picked.size <= wanted
+
+    picks.offer(
+      if is_crowded {
+        deck.pop() else panic("fewer designs were listed than counted")
+      } else {
+        catalog.design(random_number(catalog.total, edit rng))
+      }
+    )
+  }
+
+  picks.picked
+}
+
+fn nat(number: Int) -> Nat { Nat.from_u64(u64(number)) }
+
+fn shuffled_designs(catalog: Catalog, edit rng: Rng) -> List<Ring> {
+  var designs = List<Ring>()
+  catalog.each_design(nat(1), catalog.total, (_, ring) => designs.push(ring))
+  rng.shuffle(edit designs)
+  designs
+}
+
+// Returns a number from 1 to `max`. The eight extra bytes make the bias too small to matter.
+fn random_number(max: Nat, edit rng: Rng) -> Nat {
+  noise = Nat.from_bytes(rng.bytes(max.bytes().size + 8))
+  division = noise.div_rem(max) else panic("there are no designs to pick from")
+  division.remainder.add(nat(1))
+}
+
+type Picks { bowl: Bowl, earlier: List<Ring>, picked: List<Ring>, forms: Set<Ring> }
+  claim are_fresh(@bowl, @earlier, @picked)
+  claim every ring in @earlier { has_form_of(@bowl, @forms, ring) }
+  claim every ring in @picked { has_form_of(@bowl, @forms, ring) }
+
+spec fn has_form_of(bowl: Bowl, forms: Set<Ring>, ring: Ring) -> Bool {
+  any form in forms { bowl.symmetry.is_standard_form(ring, form) }
+}
+
+fn Picks.new(bowl: Bowl, earlier: [Ring]) -> Picks {
+  claim identical(result.bowl, bowl) and result.earlier == earlier and result.picked.is_empty()
+
+  var forms = Set<Ring>()
+  for at, ring in earlier {
+    invariant every done in earlier[..at] { has_form_of(bowl, forms, done) }
+
+    _ = forms.add(bowl.symmetry.standard_form(ring))
+  }
+
+  Picks { bowl, earlier: copy earlier, picked: [], forms }
+}
+
+// Keeps the ring, unless its design is taken.
+fn Picks.offer(edit self, ring: Ring) {
+  claim identical(@bowl, old @bowl) and @earlier == old @earlier
+  claim @picked.size <= old @picked.size + 1
+
+  if not @bowl.is_design(ring) { panic("the catalog has a ring that breaks the rules") }
+  form = @bowl.symmetry.standard_form(ring)
+  if @forms.has(form) { return }
+
+  prove every other in @earlier { not @bowl.symmetry.is_same_design(other, ring) } by {
+    new_form_is_new_design(@bowl, @forms, other, ring, form)
+  }
+
+  prove every other in @picked { not @bowl.symmetry.is_same_design(other, ring) } by {
+    new_form_is_new_design(@bowl, @forms, other, ring, form)
+  }
+
+  _ = @forms.add(form)
+  @picked.push(ring)
+}
+
+proof fn new_form_is_new_design(bowl: Bowl, forms: Set<Ring>, other: Ring, ring: Ring, form: Ring) {
+  require has_form_of(bowl, forms, other),
+    bowl.symmetry.is_standard_form(ring, form),
+    not forms.has(form)
+  claim not bowl.symmetry.is_same_design(other, ring)
+
+  prove every known in forms {
+    if bowl.symmetry.is_standard_form(other, known) {
+      not bowl.symmetry.is_same_design(other, ring)
+    }
+  } by {
+    if bowl.symmetry.is_standard_form(other, known) {
+      rings.forms_identify_designs(bowl.symmetry, other, ring, known, form)
+    }
+  }
+}
