@@ -3,13 +3,17 @@ import unicode
 import ./bowl { Bowl, Places }
 import ./rings { Motif, Ring, Symmetry }
 
-pub type Plan { pub readonly bowl: Bowl, names: Names }
+pub type Plan { pub readonly bowl: Bowl, names: Names, retired: Names }
 
 pub data PlanError { line_number: Int?, message: Text }
 
 pub fn Plan.name(self, motif: Motif) -> Str { @names.written[motif] }
 
 pub fn Plan.names_of(self, ring: Ring) -> List<Text> { ring.map(motif => @names.written[motif]) }
+
+pub fn Plan.spell(self, ring: Ring) -> Text { @names_of(ring).join(" ") }
+
+pub fn Plan.is_retired(self, name: Str) -> Bool { @retired.find(name) is not none }
 
 pub fn Plan.find(self, name: Str) -> Motif? { @names.find(name) }
 
@@ -25,12 +29,18 @@ type Names { written: List<Text> = [], by_key: Map<Text, Motif> = Map() }
 
 fn Names.find(self, name: Str) -> Motif? { @by_key.get(unicode.name_key(name)) }
 
+fn Names.add(edit self, name: Str) {
+  @by_key[unicode.name_key(name)] = @written.size
+  @written.push(name)
+}
+
 table Keyword | usage: Str {
   places      | "'places' takes one whole number, 1 or more"
   motifs      | "'motifs' takes one name or more"
   mirror      | "'mirror' takes two motifs"
   apart       | "'apart' takes two motifs"
   reflections | "'reflections' takes 'same' or 'different'"
+  retired     | "'retired' takes one name or more"
 }
 
 data Line { number: Int, keyword: Keyword, words: List<Text> }
@@ -59,7 +69,7 @@ pub fn parse(text: Str) -> Plan {
   }
 
   apart = Set.of(lines_with(lines, :apart).map(line => line.pair(names)))
-  Plan { bowl: Bowl { places, symmetry, apart }, names }
+  Plan { bowl: Bowl { places, symmetry, apart }, names, retired: read_retired(lines, names) }
 }
 
 fn read_lines(text: Str) -> List<Line> {
@@ -103,13 +113,25 @@ fn read_names(lines: [Line]) -> Names {
     if line.words.is_empty() { fail line.misused() }
     for name in line.words {
       if names.find(name) is not none { fail line.error("'{name}' is listed twice") }
-      names.by_key[unicode.name_key(name)] = names.written.size
-      names.written.push(name)
+      names.add(name)
     }
   }
 
   if names.written.is_empty() { fail missing(:motifs) }
   names
+}
+
+fn read_retired(lines: [Line], in_use: Names) -> Names {
+  var retired = Names {}
+  for line in lines_with(lines, :retired) {
+    if line.words.is_empty() { fail line.misused() }
+    for name in line.words {
+      if in_use.find(name) is not none { fail line.error("'{name}' is still on a 'motifs' line") }
+      retired.add(name)
+    }
+  }
+
+  retired
 }
 
 fn read_places(lines: [Line]) -> Places {

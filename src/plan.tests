@@ -54,6 +54,7 @@ test "refuses a line that's unclear or contradicts another" {
   expect problem(start + "mirror a a\nmirror a b") == "4: 'a' already mirrors 'a'"
   expect problem(start + "mirror a b\nmirror b a") == "no problem"
   expect problem(start + "reflections yes") == "3: 'reflections' takes 'same' or 'different'"
+  expect problem(start + "retired d B") == "3: 'B' is still on a 'motifs' line"
   expect problem(start + "touch a b").starts_with("3: 'touch' isn't one of: places, motifs")
 }
 

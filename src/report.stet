@@ -12,9 +12,7 @@ pub fn designs(count: Nat) -> Text {
   if count == Nat.from_u64(1) { "1 design" } else { "{with_commas(count)} designs" }
 }
 
-pub fn list_line(plan: Plan, number: Nat, ring: Ring) -> Text {
-  "{number}\t{plan.names_of(ring).join(" ")}\n"
-}
+pub fn list_line(plan: Plan, number: Nat, ring: Ring) -> Text { "{number}\t{plan.spell(ring)}\n" }
 
 pub fn counts(plan: Plan, census: Census) -> Text {
   [rules_section(plan), burnside_section(census), repeats_section(census)].join("\n")
