@@ -12,6 +12,12 @@ pub fn designs(count: Nat) -> Text {
   if count == Nat.from_u64(1) { "1 design" } else { "{with_commas(count)} designs" }
 }
 
+pub fn repetition(ring: Ring) -> Text {
+  unit = rings.unit_size(ring)
+  if unit == ring.size { return "The pattern doesn't repeat." }
+  "A unit of {unit.with_noun("motif", "motifs")} goes round {ring.size / unit} times."
+}
+
 pub fn list_line(plan: Plan, number: Nat, ring: Ring) -> Text { "{number}\t{plan.spell(ring)}\n" }
 
 pub fn counts(plan: Plan, census: Census) -> Text {
