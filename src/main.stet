@@ -2,26 +2,41 @@
 import big { Nat }
 import cli
 import io
+import random
 import system
+import ./cards
 import ./catalog { Catalog }
 import ./census { Census }
+import ./ledger { Card, Ledger, UnknownMotif }
+import ./picking { TooFewLeft }
 import ./plan { Plan }
 import ./report
 
 // Counts and numbers the distinct rings of motifs that fit around a bowl.
 type Command =
-  | count(plan: cli.File)              // count the designs, and group them by how often they repeat
+  | count(plan: cli.File)  // count the designs, and group them by how often they repeat
   | list(plan: cli.File, ListOptions)  // list the designs in order, with their numbers
+  | issue(plan: cli.File, ledger: cli.File, IssueOptions)  // print cards with unused designs
 
 data ListOptions {
   from: Nat?,            // start at this design, instead of the first
   limit: Positive = 50,  // list at most this many
 }
 
-type Positive = Int where it >= 1, "must be 1 or more"
+data IssueOptions {
+  cards: Positive = 1,  // how many cards to issue
+  new: Bool,            // start the ledger if it doesn't exist
+  seed: Int?,           // pick the same designs each time, given the same plan and ledger
+}
+
+type Positive = Size where it >= 1, "must be 1 or more"
 
 Command is cli.Cli
 ListOptions is cli.Cli { from as "--from NUMBER", limit as "--limit N" }
+IssueOptions is cli.Cli { cards as "-n --cards N", seed as "--seed N" }
+
+// Issuing cards is the only thing that changes a file.
+claim never uses files except [files.read, record_cards]
 
 // The ways that a run can fail. Each one holds the message for the user.
 type Failure = refused(Text) | bad_input(Text) | output_lost(Text)
@@ -60,10 +75,67 @@ fn list(plan: Plan, options: ListOptions) {
   }
 }
 
+fn decode_ledger(file: cli.File, saved: [u8]) -> Ledger {
+  Ledger.decode(saved) catch e {
+    fail Failure.bad_input("{file.text()} isn't a ledger, or is damaged: {e}")
+  }
+}
+
+fn unknown_motif(unknown: UnknownMotif) -> Failure {
+  :bad_input(
+    "card {unknown.card_number} has '{unknown.name}', which isn't in the plan. If you renamed it, "
+      + "rename it in the ledger too. If it's gone, add 'retired {unknown.name}' to the plan"
+  )
+}
+
+// Runs that share a ledger take turns here, so each one sees every card that came before.
+fn record_cards(plan: Plan, file: cli.File, options: IssueOptions) -> List<Card> {
+  claim if succeeds { io.update returned _ }
+
+  seed = options.seed else Random.below(Int.max_value())
+  var issued = List<Card>()
+  io.update(file.path(), contents => {
+    // A mistyped name mustn't start an empty ledger, which would make every design look unused.
+    if contents is none and not options.new {
+      fail Failure.bad_input("{file.text()}: no such ledger. To start one, add --new")
+    }
+
+    var ledger = if contents is some(saved) { decode_ledger(file, saved) } else { Ledger() }
+    var rng = random.new(seed)  // This closure may be retried, and has to pick the same again.
+    issued = ledger.issue(plan, options.cards, edit rng)
+    ledger.encode()
+  }) catch e {
+    fail match e {
+      Failure(failure) => failure
+      io.Error(error) => Failure.bad_input(error.unquoted())
+      UnknownMotif(unknown) => unknown_motif(unknown)
+      TooFewLeft(few) =>
+        Failure.refused("no cards were issued, since the plan has {report.designs(few.left)} left")
+    }
+  }
+
+  issued
+}
+
+fn print_cards(plan: Plan, all: [Card]) {
+  catalog = Catalog(plan.bowl)
+  for at, card in all {
+    print((if at == 0 { "" } else { "\n" }) + cards.draw(plan, catalog, card))
+  }
+}
+
+fn issue(plan: Plan, file: cli.File, options: IssueOptions) {
+  // A crash can waste a design, but can't leave a printed card out of the ledger.
+  claim before print(_) { record_cards returned _ }
+
+  print_cards(plan, record_cards(plan, file, options))
+}
+
 fn run(command: Command) {
   match command {
     :count(plan) => count(read_plan(plan))
     :list(plan, options) => list(read_plan(plan), options)
+    :issue(plan, ledger, options) => issue(read_plan(plan), ledger, options)
   }
 }
 

@@ -1,5 +1,8 @@
 // These tests run the real main on a simulated machine.
-import server/scenarios { CommandResult, run_command, start_command }
+import server/scenarios {
+  CommandResult, check_all_or_nothing, check_concurrent, read_file, run_command, start_command,
+  write_file,
+}
 
 // This has four designs, which are few enough to check by hand.
 const small_plan = """
@@ -67,11 +70,75 @@ test "list numbers the standard forms" with scenarios {
   })
 }
 
+fn recorded() -> List<Text> {
+  Ledger.decode(read_file("ledger") else panic("there's no ledger")).cards
+}
+
+const small_designs: List<Text> = [
+  "left right left right",
+  "lotus left lotus left",
+  "lotus left lotus right",
+  "lotus left right left",
+]
+
+test "issue hands out each design once, and then refuses" with scenarios {
+  with_tool(() => {
+    first = run_command("issue plan ledger --new -n 3")
+    expect first.exit_code == 0 and first.stdout.count("|  Card ") == 3
+    expect run_command("issue plan ledger -n 2")
+      == failed(1, "no cards were issued, since the plan has 1 design left")
+    expect run_command("issue plan ledger --new").stdout.contains("|  Card 4 ")
+    expect run_command("issue plan ledger")
+      == failed(1, "no cards were issued, since the plan has 0 designs left")
+    expect recorded().sorted() == small_designs
+  })
+}
+
+test "a seed repeats the cards" with scenarios {
+  with_tool(() => {
+    write_file("plan", "places 12\nmotifs a b c")
+    first = run_command("issue plan one --new -n 3 --seed 5")
+    expect run_command("issue plan two --new -n 3 --seed 5") == first
+    expect run_command("issue plan three --new -n 3 --seed 6") != first
+  })
+}
+
+test "issue leaves alone a ledger that it can't trust" with scenarios {
+  with_tool(() => {
+    expect run_command("issue plan ledger")
+      == failed(2, "ledger: no such ledger. To start one, add --new")
+    expect read_file("ledger") is none
+
+    expect run_command("issue plan plan --new").stderr.contains("plan isn't a ledger")
+    expect read_file("plan") == small_plan
+
+    write_file("ledger", `{"cards":["lily left lily left"]}`)
+    result = run_command("issue plan ledger")
+    expect result.exit_code == 2 and result.stderr.contains("card 1 has 'lily'")
+    expect recorded() == ["lily left lily left"]
+  })
+}
+
+// With the same seed, the two would pick the same designs if either missed the other's cards.
+test "two runs at once act as if one ran after the other" with scenarios {
+  with_tool(() => {
+    if each(false, true) { expect run_command("issue plan ledger --new").exit_code == 0 }
+    check_concurrent("issue plan ledger --new -n 2 --seed 1", "issue plan ledger --new --seed 1")
+  })
+}
+
+test "whatever fails, the ledger has all the new cards or none" with scenarios {
+  with_tool(() => {
+    if each(false, true) { expect run_command("issue plan ledger --new").exit_code == 0 }
+    check_all_or_nothing("issue plan ledger --new -n 2 --seed 1")
+  })
+}
+
 test "a plan that can't be used is reported" with scenarios {
   with_tool(() => {
     expect run_command("count gone") == failed(2, "gone: no such file or folder")
 
-    scenarios.write_file("bad", "places 3\nmotifs a\napart a b")
+    write_file("bad", "places 3\nmotifs a\napart a b")
     expect run_command("count bad") == failed(2, "bad, line 3: 'b' isn't on a 'motifs' line")
   })
 }
