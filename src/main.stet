@@ -9,14 +9,17 @@ import ./catalog { Catalog }
 import ./census { Census }
 import ./ledger { Card, Ledger, UnknownMotif }
 import ./picking { TooFewLeft }
-import ./plan { Plan }
+import ./plan { Plan, split_words }
 import ./report
+import ./rings { Ring }
 
 // Counts and numbers the distinct rings of motifs that fit around a bowl.
 type Command =
   | count(plan: cli.File)  // count the designs, and group them by how often they repeat
   | list(plan: cli.File, ListOptions)  // list the designs in order, with their numbers
   | issue(plan: cli.File, ledger: cli.File, IssueOptions)  // print cards with unused designs
+  // find a ring's standard form and number
+  | identify(plan: cli.File, motifs: Words, IdentifyOptions)
 
 data ListOptions {
   from: Nat?,            // start at this design, instead of the first
@@ -29,11 +32,17 @@ data IssueOptions {
   seed: Int?,           // pick the same designs each time, given the same plan and ledger
 }
 
+data IdentifyOptions {
+  ledger: cli.File?,  // also say which card has this design
+}
+
+type Words = List<Text> where it.size > 0
 type Positive = Size where it >= 1, "must be 1 or more"
 
 Command is cli.Cli
 ListOptions is cli.Cli { from as "--from NUMBER", limit as "--limit N" }
 IssueOptions is cli.Cli { cards as "-n --cards N", seed as "--seed N" }
+IdentifyOptions is cli.Cli { ledger as "--ledger FILE" }
 
 // Issuing cards is the only thing that changes a file.
 claim never uses files except [files.read, record_cards]
@@ -131,11 +140,52 @@ fn issue(plan: Plan, file: cli.File, options: IssueOptions) {
   print_cards(plan, record_cards(plan, file, options))
 }
 
+fn read_ledger(file: cli.File) -> Ledger {
+  saved = io.read(file.path()) catch e { fail Failure.bad_input(e.unquoted()) }
+  decode_ledger(file, saved)
+}
+
+fn cards_for(ledger: Ledger, plan: Plan) -> List<Card> {
+  ledger.cards_for(plan) catch e { fail unknown_motif(e) }
+}
+
+fn read_ring(plan: Plan, words: [Text]) -> Ring {
+  ring = split_words(words.join(" "))
+    .map(name => plan.find(name) else fail Failure.bad_input("'{name}' isn't a motif in the plan"))
+  if ring.size != plan.bowl.places {
+    found = ring.size.with_noun("motif", "motifs")
+    fail Failure.bad_input("the ring has {found}, but the plan calls for {plan.bowl.places}")
+  }
+
+  ring
+}
+
+fn identify(plan: Plan, ring: Ring, options: IdentifyOptions) {
+  print(report.standard_form(plan, ring))
+  if plan.bowl.first_clash(ring) is some(place) {
+    fail Failure.refused(report.clash(plan, ring, place))
+  }
+
+  catalog = Catalog(plan.bowl)
+  print("Design {catalog.number_of(ring)} of {catalog.total}\n")
+  if options.ledger is some(file) {
+    symmetry = plan.bowl.symmetry
+    form = symmetry.standard_form(ring)
+    matches =
+      cards_for(read_ledger(file), plan).filter(card => symmetry.standard_form(card.ring) == form)
+    print(report.issued_as(matches.map(card => card.number)))
+  }
+}
+
 fn run(command: Command) {
   match command {
     :count(plan) => count(read_plan(plan))
     :list(plan, options) => list(read_plan(plan), options)
     :issue(plan, ledger, options) => issue(read_plan(plan), ledger, options)
+    :identify(file, motifs, options) => {
+      plan = read_plan(file)
+      identify(plan, read_ring(plan, motifs), options)
+    }
   }
 }
 

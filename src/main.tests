@@ -134,6 +134,47 @@ test "whatever fails, the ledger has all the new cards or none" with scenarios {
   })
 }
 
+test "identify gives the standard form, however the ring is turned" with scenarios {
+  with_tool(() => {
+    expect run_command("identify plan left lotus left lotus") == printed("""
+      Standard form: lotus left lotus left
+      That's your ring from place 2, read clockwise.
+      A unit of 2 motifs goes round 2 times.
+      Design 1 of 4
+      """)
+    expect run_command("identify plan left,right,Lotus right") == printed("""
+      Standard form: lotus left right left
+      That's your ring from place 3, read counterclockwise, in a mirror.
+      The pattern doesn't repeat.
+      Design 3 of 4
+      """)
+  })
+}
+
+test "identify finds the card that a ring came from" with scenarios {
+  with_tool(() => {
+    write_file("ledger", `{"cards":["lotus lotus", "lotus left lotus left"]}`)
+    expect run_command("identify plan right lotus right lotus --ledger ledger").stdout
+      .ends_with("Design 1 of 4\nIssued as card 2.\n")
+    expect run_command("identify plan left right left right --ledger ledger").stdout
+      .ends_with("Design 4 of 4\nNot issued.\n")
+  })
+}
+
+test "identify says what's wrong with a ring" with scenarios {
+  with_tool(() => {
+    clashing = run_command("identify plan lotus left right lotus")
+    expect clashing.exit_code == 1
+    expect clashing.stdout.starts_with("Standard form: lotus lotus left right\n")
+    expect clashing.stderr.ends_with("no number: lotus at place 4 touches lotus at place 1\n")
+
+    expect run_command("identify plan lotus left")
+      == failed(2, "the ring has 2 motifs, but the plan calls for 4")
+    expect run_command("identify plan lotus left lily left")
+      == failed(2, "'lily' isn't a motif in the plan")
+  })
+}
+
 test "a plan that can't be used is reported" with scenarios {
   with_tool(() => {
     expect run_command("count gone") == failed(2, "gone: no such file or folder")

@@ -18,6 +18,30 @@ pub fn repetition(ring: Ring) -> Text {
   "A unit of {unit.with_noun("motif", "motifs")} goes round {ring.size / unit} times."
 }
 
+pub fn standard_form(plan: Plan, ring: Ring) -> Text {
+  form = plan.bowl.symmetry.standard_form(ring)
+  reading = plan.bowl.symmetry.reading_of(ring, form) else panic("a standard form is a reading")
+  direction = if reading.is_mirrored { "counterclockwise, in a mirror" } else { "clockwise" }
+  """
+    Standard form: {plan.spell(form)}
+    That's your ring from place {reading.start + 1}, read {direction}.
+    {repetition(form)}
+
+    """
+}
+
+pub fn clash(plan: Plan, ring: Ring, place: Size) -> Text {
+  next = (place + 1) % ring.size
+  pair = "{plan.name(ring[place])} at place {place + 1} touches {plan.name(ring[next])} at place {next + 1}"
+  "the ring breaks a neighbor rule, so it has no number: {pair}"
+}
+
+// Older cards may share a design, if they were issued while reflections counted as different.
+pub fn issued_as(card_numbers: [Int]) -> Text {
+  if card_numbers.is_empty() { return "Not issued.\n" }
+  "Issued as {card_numbers.map(number => "card {number}").join(" and ")}.\n"
+}
+
 pub fn list_line(plan: Plan, number: Nat, ring: Ring) -> Text { "{number}\t{plan.spell(ring)}\n" }
 
 pub fn counts(plan: Plan, census: Census) -> Text {

@@ -76,6 +76,26 @@ pub fn Symmetry.standard_form(self, ring: [Motif]) -> Ring {
   if backward < forward { backward } else { forward }
 }
 
+// A mirrored reading goes counterclockwise from its start, which counts from 0.
+pub data Reading { start: Size, is_mirrored: Bool }
+
+// Says how to read `view` on this ring, without a mirror if possible, or none if it's another
+// design.
+pub fn Symmetry.reading_of(self, ring: [Motif], view: [Motif]) -> Reading? {
+  if rotation_to(ring, view) is some(start) { return Reading { start, is_mirrored: false } }
+  if not @has_reflections { return none }
+  steps_back = try rotation_to(@reflected(ring), view)
+  Reading { start: ring.size - 1 - steps_back, is_mirrored: true }
+}
+
+fn rotation_to(ring: [Motif], view: [Motif]) -> Size? {
+  for start in 0..ring.size {
+    if rotated(ring, start) == view { return start }
+  }
+
+  none
+}
+
 // Returns the size of the shortest run of motifs that makes up the ring when it's repeated.
 pub fn unit_size(ring: [Motif]) -> Size {
   for size in 1..ring.size {

@@ -25,3 +25,22 @@ test "a unit has to go round a whole number of times" {
   expect unit_size([0, 1, 0, 1, 0, 1]) == 2
   expect unit_size([0, 1, 0, 1, 0]) == 5
 }
+
+type SmallMotif = Int where 0 <= it <= 2
+
+test "following the reading spells the standard form" (
+  motifs: List<SmallMotif>,
+  has_reflections: Bool,
+) {
+  symmetry = fish_and_lotus(has_reflections)
+  ring: Ring = motifs.map(motif => Motif(motif)) + [2]
+  form = symmetry.standard_form(ring)
+  reading = symmetry.reading_of(ring, form) else panic("there's no reading")
+  for step, motif in form {
+    if reading.is_mirrored {
+      expect symmetry.partners[ring[(reading.start - step).floor_mod(ring.size)]] == motif
+    } else {
+      expect ring[(reading.start + step) % ring.size] == motif
+    }
+  }
+}
