@@ -18,6 +18,7 @@ type Command =
   | count(plan: cli.File)  // count the designs, and group them by how often they repeat
   | list(plan: cli.File, ListOptions)  // list the designs in order, with their numbers
   | issue(plan: cli.File, ledger: cli.File, IssueOptions)  // print cards with unused designs
+  | reprint(plan: cli.File, ledger: cli.File, cards: CardNumbers)  // print issued cards again
   // find a ring's standard form and number
   | identify(plan: cli.File, motifs: Words, IdentifyOptions)
 
@@ -36,8 +37,9 @@ data IdentifyOptions {
   ledger: cli.File?,  // also say which card has this design
 }
 
+type CardNumbers = List<Positive> where it.size > 0
 type Words = List<Text> where it.size > 0
-type Positive = Size where it >= 1, "must be 1 or more"
+type Positive = Size where it >= 1
 
 Command is cli.Cli
 ListOptions is cli.Cli { from as "--from NUMBER", limit as "--limit N" }
@@ -137,7 +139,12 @@ fn issue(plan: Plan, file: cli.File, options: IssueOptions) {
   // A crash can waste a design, but can't leave a printed card out of the ledger.
   claim before print(_) { record_cards returned _ }
 
-  print_cards(plan, record_cards(plan, file, options))
+  issued = record_cards(plan, file, options)
+  print_cards(plan, issued) catch failure {
+    numbers = issued.map(card => "{card.number}").join(" ")
+    io.print_error("bowl: these cards are in the ledger, so use reprint to get them: {numbers}")
+    fail failure
+  }
 }
 
 fn read_ledger(file: cli.File) -> Ledger {
@@ -147,6 +154,21 @@ fn read_ledger(file: cli.File) -> Ledger {
 
 fn cards_for(ledger: Ledger, plan: Plan) -> List<Card> {
   ledger.cards_for(plan) catch e { fail unknown_motif(e) }
+}
+
+fn reprint(plan: Plan, ledger: Ledger, numbers: [Positive]) {
+  usable = cards_for(ledger, plan).filter(card => plan.bowl.is_design(card.ring))
+  chosen = numbers.map(number => {
+    text = ledger.cards.get(number - 1) else {
+      issued = ledger.cards.size.with_noun("card", "cards")
+      fail Failure.refused("there's no card {number}, since the ledger has {issued}")
+    }
+
+    usable.first_where(card => card.number == number)
+      else fail Failure.refused("card {number} no longer fits the plan: {text}")
+  })
+
+  print_cards(plan, chosen)
 }
 
 fn read_ring(plan: Plan, words: [Text]) -> Ring {
@@ -182,6 +204,7 @@ fn run(command: Command) {
     :count(plan) => count(read_plan(plan))
     :list(plan, options) => list(read_plan(plan), options)
     :issue(plan, ledger, options) => issue(read_plan(plan), ledger, options)
+    :reprint(plan, ledger, cards) => reprint(read_plan(plan), read_ledger(ledger), cards)
     :identify(file, motifs, options) => {
       plan = read_plan(file)
       identify(plan, read_ring(plan, motifs), options)

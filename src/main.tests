@@ -134,6 +134,24 @@ test "whatever fails, the ledger has all the new cards or none" with scenarios {
   })
 }
 
+test "reprint gives the same cards, and uses up nothing" with scenarios {
+  with_tool(() => {
+    issued = run_command("issue plan ledger --new -n 2")
+    expect run_command("reprint plan ledger 1 2") == issued
+    expect recorded().size == 2
+    expect run_command("reprint plan ledger 1 3")
+      == failed(1, "there's no card 3, since the ledger has 2 cards")
+  })
+}
+
+test "reprint refuses a card that breaks today's rules" with scenarios {
+  with_tool(() => {
+    write_file("ledger", `{"cards":["lotus left right lotus"]}`)
+    expect run_command("reprint plan ledger 1")
+      == failed(1, "card 1 no longer fits the plan: lotus left right lotus")
+  })
+}
+
 test "identify gives the standard form, however the ring is turned" with scenarios {
   with_tool(() => {
     expect run_command("identify plan left lotus left lotus") == printed("""
