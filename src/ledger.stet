@@ -37,7 +37,8 @@ pub fn Ledger.cards_for(self, plan: Plan) -> List<Card> {
 }
 
 // Records new cards with unused designs, and returns them.
-pub fn Ledger.issue(edit self, plan: Plan, wanted: Size, edit rng: Rng) -> List<Card> {
+pub fn Ledger.issue(edit self, plan: Plan, wanted: Int, edit rng: Rng) -> List<Card> {
+  require wanted >= 0
   claim if fails { @cards == old @cards }
   claim if succeeds {
     @cards.size == old @cards.size + wanted and @cards[..old @cards.size] == old @cards

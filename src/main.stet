@@ -39,7 +39,7 @@ data IdentifyOptions {
 
 type CardNumbers = List<Positive> where it.size > 0
 type Words = List<Text> where it.size > 0
-type Positive = Size where it >= 1
+type Positive = Int where it >= 1
 
 Command is cli.Cli
 ListOptions is cli.Cli { from as "--from NUMBER", limit as "--limit N" }

@@ -87,6 +87,8 @@ test "issue hands out each design once, and then refuses" with scenarios {
     expect first.exit_code == 0 and first.stdout.count("|  Card ") == 3
     expect run_command("issue plan ledger -n 2")
       == failed(1, "no cards were issued, since the plan has 1 design left")
+    expect run_command("issue plan ledger -n {Int.max_value()}").exit_code == 1
+    expect run_command("issue plan ledger -n 0").exit_code == 2
     expect run_command("issue plan ledger --new").stdout.contains("|  Card 4 ")
     expect run_command("issue plan ledger")
       == failed(1, "no cards were issued, since the plan has 0 designs left")

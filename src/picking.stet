@@ -23,8 +23,8 @@ pub spec fn are_fresh(bowl: Bowl, earlier: [Ring], picked: [Ring]) -> Bool {
 
 // Returns the standard forms of unused designs, each as likely as any other, or none at all if
 // there aren't enough. `earlier` may have repeats, and rings that the rules no longer allow.
-pub fn pick(bowl: Bowl, earlier: [Ring], wanted: Size, edit rng: Rng) -> List<Ring> {
-  require every ring in earlier { ring.size == bowl.places }
+pub fn pick(bowl: Bowl, earlier: [Ring], wanted: Int, edit rng: Rng) -> List<Ring> {
+  require wanted >= 0, every ring in earlier { ring.size == bowl.places }
   claim if succeeds { result.size == wanted and are_fresh(bowl, earlier, result) }
 
   catalog = Catalog(bowl)
@@ -34,7 +34,7 @@ pub fn pick(bowl: Bowl, earlier: [Ring], wanted: Size, edit rng: Rng) -> List<Ri
   if left.compare(nat(wanted)) < 0 { fail TooFewLeft { left } }
 
   // Guessing works at least half the time, unless there are few enough designs to list them all.
-  is_crowded = catalog.total.compare(nat(2 * (used + wanted))) <= 0
+  is_crowded = catalog.total.compare(nat(used).add(nat(wanted)).mul(nat(2))) <= 0
   var deck = if is_crowded { shuffled_designs(catalog, edit rng) } else { List<Ring>() }
   while picks.picked.size < wanted {
     invariant identical(picks.bowl, bowl)
