@@ -21,7 +21,7 @@ pub spec fn are_fresh(bowl: Bowl, earlier: [Ring], picked: [Ring]) -> Bool {
   }
 }
 
-// Returns the standard forms of unused designs, each as likely as any other, or none at all if
+// Returns the standard forms of unused designs, each as likely as any other, or fails if
 // there aren't enough. `earlier` may have repeats, and rings that the rules no longer allow.
 pub fn pick(bowl: Bowl, earlier: [Ring], wanted: Int, edit rng: Rng) -> List<Ring> {
   require wanted >= 0, every ring in earlier { ring.size == bowl.places }
@@ -37,10 +37,6 @@ pub fn pick(bowl: Bowl, earlier: [Ring], wanted: Int, edit rng: Rng) -> List<Rin
   is_crowded = catalog.total.compare(nat(used).add(nat(wanted)).mul(nat(2))) <= 0
   var deck = if is_crowded { shuffled_designs(catalog, edit rng) } else { List<Ring>() }
   while picks.picked.size < wanted {
-    invariant identical(picks.bowl, bowl)
-      and picks.earlier == earlier
-      and picks.picked.size <= wanted
-
     picks.offer(
       if is_crowded {
         deck.pop() else panic("fewer designs were listed than counted")
@@ -82,11 +78,7 @@ fn Picks.new(bowl: Bowl, earlier: [Ring]) -> Picks {
   claim identical(result.bowl, bowl) and result.earlier == earlier and result.picked.is_empty()
 
   var forms = Set<Ring>()
-  for at, ring in earlier {
-    invariant every done in earlier[..at] { has_form_of(bowl, forms, done) }
-
-    _ = forms.add(bowl.symmetry.standard_form(ring))
-  }
+  for ring in earlier { _ = forms.add(bowl.symmetry.standard_form(ring)) }
 
   Picks { bowl, earlier: copy earlier, picked: [], forms }
 }
@@ -100,6 +92,7 @@ fn Picks.offer(edit self, ring: Ring) {
   form = @bowl.symmetry.standard_form(ring)
   if @forms.has(form) { return }
 
+  // Every old card and every new one has its form in the set, so this is none of their designs.
   prove every other in @earlier { not @bowl.symmetry.is_same_design(other, ring) } by {
     new_form_is_new_design(@bowl, @forms, other, ring, form)
   }

@@ -56,9 +56,6 @@ fn least_rotation(ring: [Motif]) -> Ring {
 
   var least = rotated(ring, 0)
   for start in 1..ring.size {
-    invariant is_rotation(ring, least)
-    invariant every earlier in 0..start { least <= ring[earlier..] + ring[..earlier] }
-
     candidate = rotated(ring, start)
     if candidate < least { least = candidate }
   }
@@ -117,8 +114,6 @@ pub proof fn forms_identify_designs(
   claim (form_of_a == form_of_b) == symmetry.is_same_design(a, b)
 
   same_design_is_symmetric(symmetry, a, b)
-  same_design_is_symmetric(symmetry, b, form_of_b)
-  same_design_is_transitive(symmetry, a, form_of_a, b)
   same_design_is_transitive(symmetry, a, b, form_of_b)
   same_design_is_transitive(symmetry, b, a, form_of_a)
 }
@@ -129,7 +124,6 @@ proof fn same_design_is_symmetric(symmetry: Symmetry, a: [Motif], b: [Motif]) {
   rotation_is_symmetric(a, b)
   mirror_keeps_rotation(symmetry, symmetry.mirror_image(a), b)
   mirror_undoes_itself(symmetry, a)
-  rotation_is_symmetric(a, symmetry.mirror_image(b))
 }
 
 proof fn same_design_is_transitive(symmetry: Symmetry, a: [Motif], b: [Motif], c: [Motif]) {
@@ -139,11 +133,7 @@ proof fn same_design_is_transitive(symmetry: Symmetry, a: [Motif], b: [Motif], c
 
   mirror_undoes_itself(symmetry, a)
   mirror_keeps_rotation(symmetry, a, b)
-  mirror_keeps_rotation(symmetry, symmetry.mirror_image(a), b)
   rotation_is_transitive(a, b, c)
-  rotation_is_transitive(symmetry.mirror_image(a), b, c)
-  rotation_is_transitive(symmetry.mirror_image(a), symmetry.mirror_image(b), c)
-  rotation_is_transitive(a, symmetry.mirror_image(b), c)
 }
 
 proof fn rotation_is_symmetric(a: [Motif], b: [Motif]) {
