@@ -21,3 +21,18 @@
 4. Two rings have the same standard form exactly when they're the same design.
 5. Every design has one number, from 1 to the count, and no two share one.
 6. A card is recorded before it's printed, and a recorded card is never lost.
+
+## Other rules
+
+- `issue` gives all the cards that were asked for, or none.
+- A missing ledger is an error without `--new`, and a damaged one is never overwritten.
+- `--new` keeps a ledger that already exists.
+- A card for this number of places with a motif that's neither listed nor retired stops any command
+  that reads the ledger, since it may be a renamed motif whose designs would be issued again.
+- Old cards are compared under today's mirror partners and today's `reflections` line.
+- Cards with a retired motif, or for another number of places, stay in the ledger and use up nothing.
+- A card that no longer fits the plan can't be reprinted.
+- A crash after saving leaves cards recorded but not printed. They count as used.
+- `identify` gives the standard form of a ring that breaks a neighbor rule, but no number.
+- `list` shows 50 designs unless `--limit` says otherwise.
+- Commas separate names as spaces do, in a plan and in a ring.
