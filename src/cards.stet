@@ -34,7 +34,9 @@ fn rim(names: [Text]) -> List<Text> {
   var lines: List<Text> = [centered(names[0], center), centered("1", center)]
   for row in 1..places.ceil_div(2) {
     (left, right) = (places - row, row)
-    reach = (8 * radius * radius * row * (places - 2 * row)).isqrt() / places
+
+    // Near the top and the bottom of a large rim, the oval is too narrow to keep its sides apart.
+    reach = max((8 * radius * radius * row * (places - 2 * row)).isqrt() / places, 1)
     left_label = unicode.pad_start("{names[left]} {left + 1}", center - reach + 1)
     lines.push("{left_label}{" ".repeat(2 * reach - 1)}{right + 1} {names[right]}")
   }

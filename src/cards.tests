@@ -31,3 +31,9 @@ test "a rim of any size has each name beside its number" (places: Places) {
   expect Set.of(words).size == 2 * places
   for pair in words.chunks(2) { expect pair[0] == "m{pair[1]}" or pair[1] == "m{pair[0]}" }
 }
+
+test "the two sides of a very large rim don't run together" {
+  places = each(575, 577, 1200)
+  words = rim(List.filled(places, "a")).flat_map(line => line.words().map(word => "{word}"))
+  expect words.filter_map(word => word.to_int()).sorted() == List.filled_by(places, at => at + 1)
+}
