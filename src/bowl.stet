@@ -1,5 +1,7 @@
 // A bowl's rules, and which rings follow them.
-import ./rings { Motif, Symmetry }
+import ./rings { Motif, Ring, Symmetry }
+
+part proofs/bowl
 
 pub type Places = Size where it >= 1
 
@@ -32,13 +34,32 @@ pub spec fn Bowl.breaks_a_written_rule(self, ring: [Motif]) -> Bool {
   }
 }
 
+// Whether the written rules hold on every ring that counts as the same design. So a visitor can't
+// break one by starting at another place, or by stamping the mirror image if that's the same
+// design.
+pub spec fn Bowl.keeps_the_rules(self, ring: [Motif]) -> Bool {
+  every view: Ring {
+    if @symmetry.is_same_design(ring, view) { not @breaks_a_written_rule(view) }
+  }
+}
+
+// Whether the ring may go on a card.
+pub spec fn Bowl.allows(self, ring: [Motif]) -> Bool {
+  ring.size == @places
+    and (every motif in ring { motif < @motif_count() })
+    and @keeps_the_rules(ring)
+}
+
 // Returns the first place, counting from 0, whose motif may not touch the next one clockwise.
 pub fn Bowl.first_clash(self, ring: [Motif]) -> Size? {
+  claim (result is none) == @keeps_the_rules(ring)
   claim if result is none { not @breaks_a_written_rule(ring) }
   claim if result is some(place) {
     place < ring.size and not @may_touch(ring[place], ring[(place + 1) % ring.size])
   }
 
+  proof two_views_are_enough(self, ring)
+  proof mirror_swaps_pairs(self, ring)
   for place in 0..ring.size {
     next = if place + 1 < ring.size { place + 1 } else { 0 }
     if not @may_touch(ring[place], ring[next]) { return place }
@@ -48,5 +69,7 @@ pub fn Bowl.first_clash(self, ring: [Motif]) -> Size? {
 }
 
 pub fn Bowl.is_design(self, ring: [Motif]) -> Bool {
-  ring.size == @places and @first_clash(ring) is none
+  claim result == @allows(ring)
+
+  ring.size == @places and ring.all(motif => motif < @motif_count()) and @first_clash(ring) is none
 }

@@ -22,3 +22,10 @@ test "a ring of one place touches itself" {
   expect bowl.first_clash([3]) == 0
   expect bowl.first_clash([2]) is none
 }
+
+test "a design has the bowl's places and motifs" {
+  bowl = bowl_with(each(false, true))
+  expect bowl.is_design([3, 3, 3, 3])
+  expect not bowl.is_design([3, 3, 3])
+  expect not bowl.is_design([3, 3, 3, 4])
+}

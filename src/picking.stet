@@ -8,14 +8,10 @@ import ./rings { Ring }
 
 pub data TooFewLeft { left: Nat }
 
-spec fn fits(bowl: Bowl, ring: Ring) -> Bool {
-  ring.size == bowl.places and not bowl.breaks_a_written_rule(ring)
-}
-
-// Whether each ring fits the bowl, and is a different design from every other, old or new.
+// Whether each ring is allowed, and is a different design from every other, old or new.
 pub spec fn are_fresh(bowl: Bowl, earlier: [Ring], picked: [Ring]) -> Bool {
   every at, ring in picked {
-    fits(bowl, ring)
+    bowl.allows(ring)
       and every other in earlier { not bowl.symmetry.is_same_design(other, ring) }
       and every before in 0..at { not bowl.symmetry.is_same_design(picked[before], ring) }
   }
