@@ -3,8 +3,9 @@
 import json { Json }
 import random { Rng }
 import ./picking
-import ./plan { Plan, split_words }
+import ./plan { Plan }
 import ./rings { Ring }
+import ./words { split_words }
 
 // Each card is its motifs' names, with spaces between. Card 1 is the first.
 pub type Ledger { pub readonly cards: List<Text> }

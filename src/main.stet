@@ -9,9 +9,10 @@ import ./catalog { Catalog }
 import ./census { Census }
 import ./ledger { Card, Ledger, UnknownMotif }
 import ./picking { TooFewLeft }
-import ./plan { Plan, split_words }
+import ./plan { Plan }
 import ./report
 import ./rings { Ring }
+import ./words { split_words }
 
 // Counts and numbers the distinct rings of motifs that fit around a bowl.
 type Command =

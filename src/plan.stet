@@ -2,6 +2,7 @@
 import unicode
 import ./bowl { Bowl, Places }
 import ./rings { Motif, Ring, Symmetry }
+import ./words { split_words }
 
 pub type Plan { pub readonly bowl: Bowl, names: Names, retired: Names }
 
@@ -16,14 +17,6 @@ pub fn Plan.spell(self, ring: Ring) -> Text { @names_of(ring).join(" ") }
 pub fn Plan.is_retired(self, name: Str) -> Bool { @retired.find(name) is not none }
 
 pub fn Plan.find(self, name: Str) -> Motif? { @names.find(name) }
-
-// Splits at spaces and commas, including those that a Chinese keyboard types.
-pub fn split_words(text: Str) -> List<Text> {
-  unicode
-    .split_where(text, c => c.is_space() or c is ',' | '，' | '、')
-    .filter(word => not word.is_empty())
-    .map(word => "{word}")
-}
 
 type Names { written: List<Text> = [], by_key: Map<Text, Motif> = Map() }
 
