@@ -2,9 +2,11 @@
 import unicode
 import ./bowl { Bowl, Places }
 import ./rings { Motif, Ring, Symmetry }
-import ./words { split_words }
+import ./words { has_words, is_word, join_words, split_words }
 
 pub type Plan { pub readonly bowl: Bowl, names: Names, retired: Names }
+  claim @names.written.size == @bowl.motif_count()
+  claim @names.are_apart_from(@retired)
 
 pub data PlanError { line_number: Int?, message: Text }
 
@@ -12,19 +14,73 @@ pub fn Plan.name(self, motif: Motif) -> Str { @names.written[motif] }
 
 pub fn Plan.names_of(self, ring: Ring) -> List<Text> { ring.map(motif => @names.written[motif]) }
 
-pub fn Plan.spell(self, ring: Ring) -> Text { @names_of(ring).join(" ") }
+// Whether this is the motif's name, however it's capitalized or its accents are typed.
+pub spec fn Plan.is_name_of(self, name: Str, motif: Motif) -> Bool {
+  motif < @names.written.size and is_same_name(name, @names.written[motif])
+}
 
-pub fn Plan.is_retired(self, name: Str) -> Bool { @retired.find(name) is not none }
+// Whether the text's words name just the ring's motifs, in order.
+pub spec fn Plan.is_spelling(self, text: Str, ring: [Motif]) -> Bool {
+  any names: List<Text> { has_words(text, names) and @are_names_of(names, ring) }
+}
 
-pub fn Plan.find(self, name: Str) -> Motif? { @names.find(name) }
+pub spec fn Plan.are_names_of(self, names: [Text], ring: [Motif]) -> Bool {
+  names.size == ring.size and every at, name in names { @is_name_of(name, ring[at]) }
+}
+
+pub fn Plan.spell(self, ring: Ring) -> Text {
+  claim @is_spelling(result, ring)
+
+  names = @names_of(ring)
+  prove @are_names_of(names, ring)
+  join_words(names)
+}
+
+pub fn Plan.is_retired(self, name: Str) -> Bool {
+  claim every motif: Motif {
+    if @is_name_of(name, motif) { not result }
+  }
+
+  @retired.find(name) is not none
+}
+
+pub fn Plan.find(self, name: Str) -> Motif? {
+  claim every motif: Motif { (result == motif) == @is_name_of(name, motif) }
+
+  @names.find(name)
+}
+
+spec fn is_same_name(a: Str, b: Str) -> Bool {
+  has_key(a) and has_key(b) and unicode.name_key(a) == unicode.name_key(b)
+}
+
+// A proof has to be told that making a key didn't run out of memory.
+spec fn has_key(name: Str) -> Bool { unicode.name_key(name) returns _ }
 
 type Names { written: List<Text> = [], by_key: Map<Text, Motif> = Map() }
+  claim every name in @written { is_word(name) }
+  claim every motif, name in @written {
+    has_key(name) and @by_key.get(unicode.name_key(name)) == motif
+  }
+  claim every key, motif in @by_key {
+    motif < @written.size and has_key(@written[motif]) and unicode.name_key(@written[motif]) == key
+  }
+
+spec fn Names.are_apart_from(self, other: Names) -> Bool {
+  every key, _ in other.by_key { not @by_key.has(key) }
+}
 
 fn Names.find(self, name: Str) -> Motif? { @by_key.get(unicode.name_key(name)) }
 
-fn Names.add(edit self, name: Str) {
-  @by_key[unicode.name_key(name)] = @written.size
+// Returns false if the name is already there.
+fn Names.add(edit self, name: Str) -> Bool {
+  proved require is_word(name)
+
+  key = unicode.name_key(name)
+  if @by_key.has(key) { return false }
+  @by_key[key] = @written.size
   @written.push(name)
+  true
 }
 
 table Keyword | usage: Str {
@@ -36,7 +92,8 @@ table Keyword | usage: Str {
   retired     | "'retired' takes one name or more"
 }
 
-data Line { number: Int, keyword: Keyword, words: List<Text> }
+type Line { number: Int, keyword: Keyword, words: List<Text> }
+  claim every word in @words { is_word(word) }
 
 fn Line.error(self, message: Str) -> PlanError { PlanError { line_number: @number, message } }
 
@@ -105,8 +162,7 @@ fn read_names(lines: [Line]) -> Names {
   for line in lines_with(lines, :motifs) {
     if line.words.is_empty() { fail line.misused() }
     for name in line.words {
-      if names.find(name) is not none { fail line.error("'{name}' is listed twice") }
-      names.add(name)
+      if not names.add(name) { fail line.error("'{name}' is listed twice") }
     }
   }
 
@@ -115,12 +171,14 @@ fn read_names(lines: [Line]) -> Names {
 }
 
 fn read_retired(lines: [Line], in_use: Names) -> Names {
+  claim if succeeds { in_use.are_apart_from(result) }
+
   var retired = Names {}
   for line in lines_with(lines, :retired) {
     if line.words.is_empty() { fail line.misused() }
     for name in line.words {
       if in_use.find(name) is not none { fail line.error("'{name}' is still on a 'motifs' line") }
-      retired.add(name)
+      _ = retired.add(name)
     }
   }
 
@@ -144,6 +202,8 @@ fn read_reflections(lines: [Line]) -> Bool {
 }
 
 fn read_partners(lines: [Line], names: Names) -> List<Motif> {
+  claim if succeeds { result.size == names.written.size }
+
   var partners = Map<Motif, Motif>()
   for line in lines_with(lines, :mirror) {
     (a, b) = line.pair(names)

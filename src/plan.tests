@@ -63,3 +63,9 @@ test "a damaged plan is read or refused, and never causes a panic" (position: u8
   text[Int(position) % text.size] = new_byte
   _ = problem(text.utf8_lossy())
 }
+
+test "a name may be retired twice, and is no longer found" {
+  plan = parse("places 2\nmotifs a\nretired b B\nretired b")
+  expect plan.is_retired("B") and plan.find("b") is none
+  expect not plan.is_retired("a") and not plan.is_retired("c")
+}
