@@ -3,7 +3,7 @@
 import json { Json }
 import random { Rng }
 import ./picking
-import ./plan { Plan }
+import ./plan { Plan, spelling_is_unique }
 import ./rings { Ring }
 import ./words { split_words }
 
@@ -22,19 +22,80 @@ pub fn Ledger.decode(saved: [u8]) -> Ledger { json.decode_saved<Ledger>(saved) }
 
 pub fn Ledger.encode(self) -> List<u8> { (json.pretty(json.encode(self)) + "\n").into_bytes() }
 
+// Whether the ledger has this ring under this number, in the plan's names and for its places.
+pub spec fn Ledger.has_card(self, plan: Plan, card: Card) -> Bool {
+  1 <= card.number <= @cards.size
+    and card.ring.size == plan.bowl.places
+    and plan.is_spelling(@cards[card.number - 1], card.ring)
+}
+
+// Whether no earlier card in the ledger has this one's design.
+pub spec fn Ledger.is_first_of_its_design(self, plan: Plan, card: Card) -> Bool {
+  every other: Card {
+    if other.number < card.number and @has_card(plan, other) {
+      not plan.bowl.symmetry.is_same_design(other.ring, card.ring)
+    }
+  }
+}
+
+// Whether this ledger is `before` with just these cards added, each an allowed and unused design.
+pub spec fn Ledger.has_issued(self, before: [Text], plan: Plan, issued: [Card]) -> Bool {
+  @cards.size == before.size + issued.size
+    and @cards[..before.size] == before
+    and every at, card in issued {
+      card.number == before.size + at + 1
+        and @has_card(plan, card)
+        and plan.bowl.allows(card.ring)
+        and @is_first_of_its_design(plan, card)
+    }
+}
+
 // Returns the cards that could be stamped with this plan's places and motifs. A name that the plan
 // doesn't know at all is refused, since it may be an old name for a motif that's still in use.
 pub fn Ledger.cards_for(self, plan: Plan) -> List<Card> {
+  claim if succeeds {
+    every card in result { @has_card(plan, card) }
+  }
+
+  claim if succeeds {
+    every card: Card {
+      if @has_card(plan, card) { result.has(card) }
+    }
+  }
+
   var found = List<Card>()
   for index, text in @cards {
+    invariant every card in found { @has_card(plan, card) }
+    invariant every card: Card {
+      if card.number <= index and @has_card(plan, card) { found.has(card) }
+    }
+
     number = index + 1
-    names = split_words(text)
-    if names.size != plan.bowl.places or names.any(name => plan.is_retired(name)) { continue }
-    ring = names.map(name => plan.find(name) else fail UnknownMotif { card_number: number, name })
-    found.push(Card { number, ring })
+    if read_card(plan, number, text) is some(ring) { found.push(Card { number, ring }) }
   }
 
   found
+}
+
+// Returns none if the card is for another number of places, or has a retired motif.
+fn read_card(plan: Plan, number: Int, text: Str) -> Ring? {
+  claim if succeeds and result is some(ring) {
+    ring.size == plan.bowl.places and plan.is_spelling(text, ring)
+  }
+
+  claim every ring: Ring {
+    if ring.size == plan.bowl.places and plan.is_spelling(text, ring) {
+      succeeds and result == ring
+    }
+  }
+
+  names = split_words(text)
+  prove every ring: Ring {
+    plan.is_spelling(text, ring) == plan.are_names_of(names, ring)
+  }
+
+  if names.size != plan.bowl.places or names.any(name => plan.is_retired(name)) { return none }
+  names.map(name => plan.find(name) else fail UnknownMotif { card_number: number, name })
 }
 
 // Records new cards with unused designs, and returns them.
@@ -42,12 +103,36 @@ pub fn Ledger.issue(edit self, plan: Plan, wanted: Int, edit rng: Rng) -> List<C
   require wanted >= 0
   claim if fails { @cards == old @cards }
   claim if succeeds {
-    @cards.size == old @cards.size + wanted and @cards[..old @cards.size] == old @cards
+    result.size == wanted and @has_issued(old @cards, plan, result)
   }
 
+  spec before = self
   earlier = @cards_for(plan).map(card => card.ring)
   picked = picking.pick(plan.bowl, earlier, wanted, edit rng)
   cards = List.filled_by(picked.size, at => Card { number: @cards.size + at + 1, ring: picked[at] })
   @cards.append(picked.map(ring => plan.spell(ring)))
+
+  // An earlier card is either an old one, which `pick` was given, or one that it has just picked.
+  prove every other: Card {
+    if @has_card(plan, other) {
+      if other.number <= before.cards.size {
+        earlier.has(other.ring)
+      } else {
+        other.ring == picked[other.number - before.cards.size - 1]
+      }
+    }
+  } by {
+    if other.number <= before.cards.size {
+      prove before.has_card(plan, other)
+    } else {
+      spelling_is_unique(
+        plan,
+        @cards[other.number - 1],
+        other.ring,
+        picked[other.number - before.cards.size - 1],
+      )
+    }
+  }
+
   cards
 }

@@ -40,6 +40,12 @@ test "a motif that has left the plan stops new cards until it's retired" {
   expect issued(edit ledger, "places 2\nmotifs a c\nretired b", 2) == ["a c", "c c"]
 }
 
+test "a card that was retyped by hand keeps its number, and still counts as used" {
+  var ledger = Ledger { cards: ["", " B，a ", "a\ta"] }
+  expect issued(edit ledger, "places 2\nmotifs a b", 1) == ["b b"]
+  expect ledger.cards_for(plan.parse("places 2\nmotifs a b")).map(card => card.number) == [2, 3, 4]
+}
+
 test "a damaged or foreign file isn't taken for an empty ledger" {
   expect Ledger.decode(
     each("", `{}`, `{"cards":["a a"`, `{"cards":[],"more":1}`, "places 3")

@@ -36,6 +36,26 @@ pub fn Plan.spell(self, ring: Ring) -> Text {
   join_words(names)
 }
 
+// No text spells two rings.
+pub proof fn spelling_is_unique(plan: Plan, text: Str, a: [Motif], b: [Motif]) {
+  require plan.is_spelling(text, a), plan.is_spelling(text, b)
+  claim a == b
+
+  prove every names_of_a: List<Text> {
+    every names_of_b: List<Text> {
+      if has_words(text, names_of_a)
+          and plan.are_names_of(names_of_a, a)
+          and has_words(text, names_of_b)
+          and plan.are_names_of(names_of_b, b) {
+        a == b
+      }
+    }
+  } by {
+    words.words_are_unique(text, names_of_a, names_of_b)
+    prove every at in 0..a.size { a[at] == b[at] }
+  }
+}
+
 pub fn Plan.is_retired(self, name: Str) -> Bool {
   claim every motif: Motif {
     if @is_name_of(name, motif) { not result }

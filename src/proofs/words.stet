@@ -1,7 +1,7 @@
 // Why joined words split into the same words again, and into no others.
 part of words
 
-proof fn words_are_unique(text: Str, a: [Text], b: [Text]) {
+pub proof fn words_are_unique(text: Str, a: [Text], b: [Text]) {
   require has_words(text, a), has_words(text, b)
   claim a == b
 
