@@ -16,11 +16,31 @@ pub data Card { number: Int, ring: Ring }
 
 pub data UnknownMotif { card_number: Int, name: Text }
 
+// Whether a file with these contents holds this ledger. A missing file holds an empty one.
+pub spec fn Ledger.is_saved_as(self, contents: [u8]?) -> Bool {
+  if contents is some(saved) {
+    is_utf8(json.unmarked(saved)) and json.means_as_saved(json.unmarked(saved), self)
+  } else {
+    @cards.is_empty()
+  }
+}
+
 pub fn Ledger.new() -> Ledger { Ledger { cards: [] } }
 
-pub fn Ledger.decode(saved: [u8]) -> Ledger { json.decode_saved<Ledger>(saved) }
+pub fn Ledger.decode(saved: [u8]) -> Ledger {
+  claim if succeeds { result.is_saved_as(saved) }
+  claim every ledger: Ledger {
+    if ledger.is_saved_as(saved) { succeeds and result.cards == ledger.cards }
+  }
 
-pub fn Ledger.encode(self) -> List<u8> { (json.pretty(json.encode(self)) + "\n").into_bytes() }
+  json.decode_saved<Ledger>(saved)
+}
+
+pub fn Ledger.encode(self) -> List<u8> {
+  claim @is_saved_as(result)
+
+  (json.pretty(json.encode(self)) + "\n").into_bytes()
+}
 
 // Whether the ledger has this ring under this number, in the plan's names and for its places.
 pub spec fn Ledger.has_card(self, plan: Plan, card: Card) -> Bool {
@@ -48,6 +68,16 @@ pub spec fn Ledger.has_issued(self, before: [Text], plan: Plan, issued: [Card]) 
         and plan.bowl.allows(card.ring)
         and @is_first_of_its_design(plan, card)
     }
+}
+
+// Whether a file that held `before` and then `after` kept its cards, and gained just these new
+// ones.
+pub spec fn is_issue(before: [u8]?, after: [u8], plan: Plan, issued: [Card]) -> Bool {
+  any was: Ledger {
+    was.is_saved_as(before) and any now: Ledger {
+      now.is_saved_as(after) and now.has_issued(was.cards, plan, issued)
+    }
+  }
 }
 
 // Returns the cards that could be stamped with this plan's places and motifs. A name that the plan

@@ -7,7 +7,7 @@ import system
 import ./cards
 import ./catalog { Catalog }
 import ./census { Census }
-import ./ledger { Card, Ledger, UnknownMotif }
+import ./ledger { Card, Ledger, UnknownMotif, is_issue }
 import ./picking { TooFewLeft }
 import ./plan { Plan }
 import ./report
@@ -102,11 +102,19 @@ fn unknown_motif(unknown: UnknownMotif) -> Failure {
 
 // Runs that share a ledger take turns here, so each one sees every card that came before.
 fn record_cards(plan: Plan, file: cli.File, options: IssueOptions) -> List<Card> {
+  claim never uses files except [io.update]
+  claim io.update.calls.size <= 1
   claim if succeeds { io.update returned _ }
+  claim if succeeds { last Ledger.issue returned recorded and result == recorded }
+  claim if succeeds { result.size == options.cards }
 
   seed = options.seed else Random.below(Int.max_value())
   var issued = List<Card>()
   io.update(file.path(), contents => {
+    // `io.update` saves this closure's last result, in place of the contents that it was given.
+    claim if succeeds { is_issue(contents, result, plan, issued) }
+    claim if succeeds { last Ledger.issue returned recorded and issued == recorded }
+
     // A mistyped name mustn't start an empty ledger, which would make every design look unused.
     if contents is none and not options.new {
       fail Failure.bad_input("{file.text()}: no such ledger. To start one, add --new")
