@@ -8,6 +8,8 @@ import ./report
 const max_rim_radius = 12  // In columns. A larger rim is drawn as an oval, to fit on a page.
 
 pub fn draw(plan: Plan, catalog: Catalog, card: Card) -> Text {
+  proved require plan.bowl.allows(card.ring)
+
   heading: List<Text> = [
     "Card {card.number}",
     "Design {catalog.number_of(card.ring)}",

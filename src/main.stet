@@ -50,6 +50,9 @@ IdentifyOptions is cli.Cli { ledger as "--ledger FILE" }
 // Issuing cards is the only thing that changes a file.
 claim never uses files except [files.read, record_cards]
 
+// Only these draw cards, and each claims that they're in the ledger.
+claim never uses cards.draw except [issue, reprint]
+
 // The ways that a run can fail. Each one holds the message for the user.
 type Failure = refused(Text) | bad_input(Text) | output_lost(Text)
 
@@ -106,7 +109,9 @@ fn record_cards(plan: Plan, file: cli.File, options: IssueOptions) -> List<Card>
   claim io.update.calls.size <= 1
   claim if succeeds { io.update returned _ }
   claim if succeeds { last Ledger.issue returned recorded and result == recorded }
-  claim if succeeds { result.size == options.cards }
+  claim if succeeds {
+    result.size == options.cards and every card in result { plan.bowl.allows(card.ring) }
+  }
 
   seed = options.seed else Random.below(Int.max_value())
   var issued = List<Card>()
@@ -138,6 +143,8 @@ fn record_cards(plan: Plan, file: cli.File, options: IssueOptions) -> List<Card>
 }
 
 fn print_cards(plan: Plan, all: [Card]) {
+  proved require every card in all { plan.bowl.allows(card.ring) }
+
   catalog = Catalog(plan.bowl)
   for at, card in all {
     print((if at == 0 { "" } else { "\n" }) + cards.draw(plan, catalog, card))
@@ -147,6 +154,13 @@ fn print_cards(plan: Plan, all: [Card]) {
 fn issue(plan: Plan, file: cli.File, options: IssueOptions) {
   // A crash can waste a design, but can't leave a printed card out of the ledger.
   claim before print(_) { record_cards returned _ }
+
+  // The cards that it draws are the ones that it recorded, each once and in order.
+  claim before cards.draw(_, _, card) {
+    last record_cards returned recorded and recorded.get(cards.draw.calls.size) == card
+  }
+
+  claim if succeeds { cards.draw.calls.size == options.cards }
 
   issued = record_cards(plan, file, options)
   print_cards(plan, issued) catch failure {
@@ -166,6 +180,12 @@ fn cards_for(ledger: Ledger, plan: Plan) -> List<Card> {
 }
 
 fn reprint(plan: Plan, ledger: Ledger, numbers: [Positive]) {
+  claim before cards.draw(_, _, card) {
+    numbers.get(cards.draw.calls.size) == card.number and ledger.has_card(plan, card)
+  }
+
+  claim if succeeds { cards.draw.calls.size == numbers.size }
+
   usable = cards_for(ledger, plan).filter(card => plan.bowl.is_design(card.ring))
   chosen = numbers.map(number => {
     text = ledger.cards.get(number - 1) else {
