@@ -1,4 +1,6 @@
+import random
 import ./model { Sketch, plain_bowl }
+import ./reference
 
 test "each group matches sorting the designs by hand" (sketch: Sketch) {
   bowl = sketch.bowl()
@@ -13,6 +15,30 @@ test "each group matches sorting the designs by hand" (sketch: Sketch) {
     expect group.mirrored
       == if bowl.symmetry.has_reflections { Nat.from_u64(u64(mirrored)) } else { none }
   }
+}
+
+// A design repeats some multiple of r times if it's a ring of 1/r the size, r times over.
+test "the total and the groups match the reference on real bowls" (seed: Int) {
+  var rng = random.new(seed)
+  bowl = model.real_bowl(edit rng)
+  census = Census(bowl)
+  expect "{census.total}" == "{reference.design_count(bowl)}"
+  for repeats in 1..=bowl.places {
+    if bowl.places % repeats != 0 { continue }
+    unit = Bowl { ..bowl, places: bowl.places / repeats }
+    groups = census.groups.filter(group => group.repeats % repeats == 0)
+    expect sum_of(groups.map(group => group.designs)) == "{reference.design_count(unit)}"
+    if bowl.symmetry.has_reflections {
+      expect sum_of(groups.filter_map(group => group.mirrored))
+        == "{reference.mirrored_count(unit)}"
+    }
+  }
+}
+
+fn sum_of(counts: [Nat]) -> Text {
+  var sum = Nat.zero()
+  for count in counts { sum = sum.add(count) }
+  "{sum}"
 }
 
 // Building a Census panics if they don't.

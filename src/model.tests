@@ -1,4 +1,5 @@
 // A slow model, written from the spec's words. It tries every ring, and calls none of the code.
+import random { Rng }
 import ./bowl { Bowl }
 import ./rings { Ring, Symmetry }
 
@@ -30,6 +31,21 @@ pub fn Sketch.bowl(self) -> Bowl {
     symmetry: Symmetry { partners, has_reflections: @has_reflections },
     apart: Set.of(@apart.map(((a, b)) => (Size(a % count), Size(b % count)))),
   }
+}
+
+// A bowl of the size that a workshop uses: 5 to 10 motifs, 12 to 36 places, and both partners and
+// neighbor rules. It's drawn evenly, since generated parameters lean toward small values.
+pub fn real_bowl(edit rng: Rng) -> Bowl {
+  count = 5 + rng.below(6)
+  var order = List.filled_by(count, motif => Size(motif)), partners = copy order
+  rng.shuffle(edit order)
+  for pair in 0..1 + rng.below(count / 2) { partners.swap(order[2 * pair], order[2 * pair + 1]) }
+
+  var apart = Set<(Size, Size)>()
+  for _ in 0..1 + rng.below(2 * count) { _ = apart.add((rng.below(count), rng.below(count))) }
+
+  symmetry = Symmetry { partners, has_reflections: rng.below(2) == 0 }
+  Bowl { places: 12 + rng.below(25), symmetry, apart }
 }
 
 pub fn turns(ring: Ring) -> List<Ring> {
