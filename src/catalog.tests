@@ -1,4 +1,6 @@
+import random { Rng }
 import ./model { Sketch }
+import ./reference
 
 test "a design's number is its position among all the designs" (sketch: Sketch, view: u8) {
   bowl = sketch.bowl()
@@ -38,4 +40,60 @@ test "numbers lead back to their designs on larger bowls" (sketch: Sketch, extra
   expect design.size == bowl.places and model.is_allowed(bowl, design)
   expect model.views(bowl, design).all(view => design <= view)
   expect catalog.number_of(design) == number
+}
+
+fn any_number(catalog: Catalog, edit rng: Rng) -> Nat? {
+  division = try Nat.from_bytes(rng.bytes(24)).div_rem(catalog.total)
+  division.remainder.add(Nat.from_u64(1))
+}
+
+test "numbers lead to the reference's designs on real bowls" (seed: Int) {
+  set_time_limit(120s)
+  var rng = random.new(seed)
+  bowl = model.real_bowl(edit rng)
+  catalog = Catalog(bowl)
+  expect "{catalog.total}" == "{reference.design_count(bowl)}"
+
+  drawn = any_number(catalog, edit rng) else return
+  number = match rng.below(6) {
+    0 => Nat.from_u64(1)
+    1 => catalog.total
+    else => drawn
+  }
+
+  design = catalog.design(number)
+  expect design.size == bowl.places and model.is_allowed(bowl, design)
+  expect model.views(bowl, design).min() == design
+  expect "{reference.design_number(bowl, design)}" == "{number}"
+}
+
+// Designs that are drawn by number almost never repeat, or look the same in a mirror, or start with
+// a late motif. Those are the hard ones to number, so this makes rings that do, or very nearly do.
+fn patterned_ring(bowl: Bowl, edit rng: Rng) -> Ring {
+  count = bowl.motif_count()
+  lowest = rng.below(count)
+  sizes = burnside.divisors(bowl.places)
+  unit = List.filled_by(
+    sizes[rng.below(sizes.size)],
+    _ => Size(lowest + rng.below(min(count - lowest, 3))),
+  )
+  var ring = List.filled_by(bowl.places, at => unit[at % unit.size])
+  if rng.below(2) == 0 {
+    (image, shift) = (model.in_mirror(bowl, ring), rng.below(2))
+    for at in bowl.places / 2 + shift..bowl.places { ring[at] = image[at - shift] }
+  }
+
+  if rng.below(2) == 0 { ring[rng.below(bowl.places)] = rng.below(count) }
+  ring
+}
+
+test "patterned rings get the reference's numbers on real bowls" (seed: Int) {
+  set_time_limit(120s)
+  var rng = random.new(seed)
+  bowl = model.real_bowl(edit rng)
+  catalog = Catalog(bowl)
+  drawn = List.filled_by(40, _ => patterned_ring(bowl, edit rng))
+  for ring in drawn.filter(ring => model.is_allowed(bowl, ring)).first_items(3) {
+    expect "{catalog.number_of(ring)}" == "{reference.design_number(bowl, ring)}"
+  }
 }
