@@ -3,6 +3,10 @@ import server/scenarios {
   CommandResult, check_all_or_nothing, check_concurrent, read_file, run_command, start_command,
   write_file,
 }
+import ./bowl { Bowl }
+import ./model
+import ./printed_cards { PrintedCard, read_cards }
+import ./reference
 
 // This has four designs, which are few enough to check by hand.
 const small_plan = """
@@ -93,6 +97,119 @@ test "issue hands out each design once, and then refuses" with scenarios {
     expect run_command("issue plan ledger")
       == failed(1, "no cards were issued, since the plan has 0 designs left")
     expect recorded().sorted() == small_designs
+  })
+}
+
+// Some are wide, some start others, and one looks like a place's number.
+const stamps: List<Text> = [
+  "莲花", "fish", "fish-left", "7", "Café", "云", "Card", "wave", "x", "crane",
+]
+
+// The first names are the bowl's motifs, and any others are retired.
+fn plan_text(bowl: Bowl, names: [Text]) -> Text {
+  count = bowl.symmetry.partners.size
+  var text = "places {bowl.places}\nmotifs {names[..count].join(" ")}\n"
+  for name in names[count..] { text.add("retired {name}\n") }
+  for a, b in bowl.symmetry.partners {
+    if a < b { text.add("mirror {names[a]} {names[b]}\n") }
+  }
+
+  for (a, b) in bowl.apart { text.add("apart {names[a]} {names[b]}\n") }
+  if bowl.symmetry.has_reflections { text.add("reflections same\n") }
+  text
+}
+
+fn ring_of(card: [Text], names: [Text]) -> Ring {
+  card.map(name => names.find(name) else panic("a card has a name that isn't a stamp's"))
+}
+
+// Issues cards, expects the ledger to gain just what was printed, and returns what was.
+fn issue_and_read(wanted: Int, seed: u8) -> List<PrintedCard> {
+  before = recorded()
+  result = run_command("issue plan ledger -n {wanted} --seed {seed}")
+  expect result.exit_code == 0 and result.stderr == ""
+
+  cards = read_cards(result.stdout)
+  expect cards.map(card => card.number) == List.filled_by(wanted, at => before.size + at + 1)
+  expect recorded() == before + cards.map(card => card.names.join(" "))
+  expect run_command("reprint plan ledger {cards.map(card => "{card.number}").join(" ")}") == result
+  cards
+}
+
+fn repetition_of(ring: Ring) -> Text {
+  repeats = model.repeats(ring)
+  unit = (ring.size / repeats).with_noun("motif", "motifs")
+  if repeats == 1 {
+    "The pattern doesn't repeat."
+  } else {
+    "A unit of {unit} goes round {repeats} times."
+  }
+}
+
+// Each day the educator may reorder, retire or bring back motifs, and change partners and rules.
+test "printed cards are new designs with the right numbers, as the plan is edited" (seed: Int)
+    with scenarios {
+  with_tool(() => {
+    var rng = random.new(seed), names = copy stamps[..4], given = List<List<Text>>()
+    usual_places = 1 + rng.below(5)
+    write_file("ledger", `{"cards":[]}`)
+    for _ in 0..6 {
+      rng.shuffle(edit names)
+      places = if rng.below(6) == 0 { usual_places + 1 } else { usual_places }
+      bowl = model.drawn_bowl(2 + rng.below(3), places, edit rng)
+      write_file("plan", plan_text(bowl, names))
+
+      designs = model.designs(bowl)
+      var unused = copy designs
+      for card in given {
+        ring = ring_of(card, names)
+        if ring.all(motif => motif < bowl.symmetry.partners.size) {
+          views = model.views(bowl, ring)
+          unused.retain(design => not views.has(design))
+        }
+      }
+
+      expect run_command("issue plan ledger -n {unused.size + 1}") == failed(
+        1,
+        "no cards were issued, since the plan has {unused.size.with_noun("design", "designs")} left",
+      )
+      if unused.is_empty() { continue }
+
+      for card in issue_and_read(1 + rng.below(min(unused.size, 12)), u8(rng.below(2))) {
+        ring = ring_of(card.names, names)
+        _ = unused.remove(unused.find(ring) else panic("a card isn't an unused design"))
+        expect designs.find(ring).map(index => "{index + 1}") == card.design
+        expect card.total == "{designs.size}" and card.repetition == repetition_of(ring)
+        given.push(card.names)
+      }
+    }
+  })
+}
+
+test "a card for a real bowl has the reference's number, and is identified from any side" (
+  seed: Int,
+) with scenarios {
+  set_time_limit(120s)
+  with_tool(() => {
+    var rng = random.new(seed)
+    bowl = model.real_bowl(edit rng)
+    total = reference.design_count(bowl)
+    if total == 0 { return }
+    write_file("plan", plan_text(bowl, stamps))
+    write_file("ledger", `{"cards":[]}`)
+
+    card = issue_and_read(1, u8(rng.below(256)))[0]
+    ring = ring_of(card.names, stamps)
+    expect ring.size == bowl.places and model.is_allowed(bowl, ring)
+    expect card.design == "{reference.design_number(bowl, ring)}" and card.total == "{total}"
+    expect card.repetition == repetition_of(ring)
+
+    view = rng.choice(model.views(bowl, ring)) else panic("a ring has a view")
+    found =
+      run_command("identify plan {view.map(motif => stamps[motif]).join(" ")} --ledger ledger")
+    expect found.exit_code == 0
+    expect found.stdout.starts_with("Standard form: {card.names.join(" ")}\n")
+    expect found.stdout.ends_with("Design {card.design} of {total}\nIssued as card 1.\n")
   })
 }
 

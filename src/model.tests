@@ -34,18 +34,27 @@ pub fn Sketch.bowl(self) -> Bowl {
 }
 
 // A bowl of the size that a workshop uses: 5 to 10 motifs, 12 to 36 places, and both partners and
-// neighbor rules. It's drawn evenly, since generated parameters lean toward small values.
+// neighbor rules.
 pub fn real_bowl(edit rng: Rng) -> Bowl {
-  count = 5 + rng.below(6)
+  (count, places) = (5 + rng.below(6), 12 + rng.below(25))
+  drawn_bowl(count, places, edit rng, at_least: 1)
+}
+
+// Draws the partners and the neighbor rules evenly, where generated parameters would lean toward
+// small values. There are `at_least` that many of each.
+pub fn drawn_bowl(count: Size, places: Size, edit rng: Rng, at_least: Size = 0) -> Bowl {
   var order = List.filled_by(count, motif => Size(motif)), partners = copy order
   rng.shuffle(edit order)
-  for pair in 0..1 + rng.below(count / 2) { partners.swap(order[2 * pair], order[2 * pair + 1]) }
+  for pair in 0..at_least + rng.below(count / 2 + 1 - at_least) {
+    partners.swap(order[2 * pair], order[2 * pair + 1])
+  }
 
   var apart = Set<(Size, Size)>()
-  for _ in 0..1 + rng.below(2 * count) { _ = apart.add((rng.below(count), rng.below(count))) }
+  for _ in 0..at_least + rng.below(2 * count) {
+    _ = apart.add((rng.below(count), rng.below(count)))
+  }
 
-  symmetry = Symmetry { partners, has_reflections: rng.below(2) == 0 }
-  Bowl { places: 12 + rng.below(25), symmetry, apart }
+  Bowl { places, symmetry: Symmetry { partners, has_reflections: rng.below(2) == 0 }, apart }
 }
 
 pub fn turns(ring: Ring) -> List<Ring> {
