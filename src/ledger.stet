@@ -5,7 +5,7 @@ import random { Rng }
 import ./picking
 import ./plan { Plan, spelling_is_unique }
 import ./rings { Ring }
-import ./words { split_words }
+import ./words { has_words, split_words }
 
 // Each card is its motifs' names, with spaces between. Card 1 is the first.
 pub type Ledger { pub readonly cards: List<Text> }
@@ -80,6 +80,14 @@ pub spec fn is_issue(before: [u8]?, after: [u8], plan: Plan, issued: [Card]) -> 
   }
 }
 
+// Whether a card uses up nothing, since it's for another number of places or has a retired motif.
+pub spec fn is_set_aside(plan: Plan, text: Str) -> Bool {
+  any names: List<Text> {
+    has_words(text, names)
+      and (names.size != plan.bowl.places or any name in names { plan.is_retired_name(name) })
+  }
+}
+
 // Returns the cards that could be stamped with this plan's places and motifs. A name that the plan
 // doesn't know at all is refused, since it may be an old name for a motif that's still in use.
 pub fn Ledger.cards_for(self, plan: Plan) -> List<Card> {
@@ -90,6 +98,12 @@ pub fn Ledger.cards_for(self, plan: Plan) -> List<Card> {
   claim if succeeds {
     every card: Card {
       if @has_card(plan, card) { result.has(card) }
+    }
+  }
+
+  claim if succeeds {
+    every index, text in @cards {
+      is_set_aside(plan, text) or any card in result { card.number == index + 1 }
     }
   }
 
@@ -107,8 +121,8 @@ pub fn Ledger.cards_for(self, plan: Plan) -> List<Card> {
   found
 }
 
-// Returns none if the card is for another number of places, or has a retired motif.
 fn read_card(plan: Plan, number: Int, text: Str) -> Ring? {
+  claim if succeeds { (result is none) == is_set_aside(plan, text) }
   claim if succeeds and result is some(ring) {
     ring.size == plan.bowl.places and plan.is_spelling(text, ring)
   }

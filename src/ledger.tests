@@ -40,6 +40,11 @@ test "a motif that has left the plan stops new cards until it's retired" {
   expect issued(edit ledger, "places 2\nmotifs a c\nretired b", 2) == ["a c", "c c"]
 }
 
+test "a card with a retired motif is set aside, even if it has an unknown one too" {
+  var ledger = Ledger { cards: ["b x"] }
+  expect issued(edit ledger, "places 2\nmotifs a\nretired b", 1) == ["a a"]
+}
+
 test "a card that was retyped by hand keeps its number, and still counts as used" {
   var ledger = Ledger { cards: ["", " B，a ", "a\ta"] }
   expect issued(edit ledger, "places 2\nmotifs a b", 1) == ["b b"]

@@ -56,7 +56,12 @@ pub proof fn spelling_is_unique(plan: Plan, text: Str, a: [Motif], b: [Motif]) {
   }
 }
 
+pub spec fn Plan.is_retired_name(self, name: Str) -> Bool {
+  any retired in @retired.written { is_same_name(name, retired) }
+}
+
 pub fn Plan.is_retired(self, name: Str) -> Bool {
+  claim result == @is_retired_name(name)
   claim every motif: Motif {
     if @is_name_of(name, motif) { not result }
   }
