@@ -88,11 +88,12 @@ fn Picks.offer(edit self, ring: Ring) {
   form = @bowl.symmetry.standard_form(ring)
   if @forms.has(form) { return }
 
-  // Every old card and every new one has its form in the set, so this is none of their designs.
+  // Every old card has its form in the set, so this is none of their designs.
   prove every other in @earlier { not @bowl.symmetry.is_same_design(other, ring) } by {
     new_form_is_new_design(@bowl, @forms, other, ring, form)
   }
 
+  // The same goes for every new one.
   prove every other in @picked { not @bowl.symmetry.is_same_design(other, ring) } by {
     new_form_is_new_design(@bowl, @forms, other, ring, form)
   }

@@ -31,9 +31,7 @@ pub spec fn Plan.are_names_of(self, names: [Text], ring: [Motif]) -> Bool {
 pub fn Plan.spell(self, ring: Ring) -> Text {
   claim @is_spelling(result, ring)
 
-  names = @names_of(ring)
-  prove @are_names_of(names, ring)
-  join_words(names)
+  join_words(@names_of(ring))
 }
 
 // No text spells two rings.

@@ -5,11 +5,7 @@ pub proof fn words_are_unique(text: Str, a: [Text], b: [Text]) {
   require has_words(text, a), has_words(text, b)
   claim a == b
 
-  prove a.size == b.size
-  prove every at in 0..a.size { a[at] == b[at] } by {
-    prove letters(a[at]) == letters(b[at])
-    letters_fix_the_text(a[at], b[at])
-  }
+  prove every at in 0..a.size { a[at] == b[at] } by { letters_fix_the_text(a[at], b[at]) }
 }
 
 proof fn letters_fix_the_text(a: Str, b: Str) {
@@ -30,12 +26,8 @@ proof fn joined_words_read_back(words: [Text]) {
     word_is_one_run(last)
     if front.size > 0 {
       joined_words_read_back(front)
-      utf8_join(front.join(" "), " ")
-      utf8_join(front.join(" ") + " ", last)
-      prove words.join(" ") == front.join(" ") + " " + last
       letters_join(front.join(" "), last, words.join(" "))
       space_ends_a_run(letters(front.join(" ")), letters(last))
-      prove words.map(word => letters(word)) == front.map(word => letters(word)) + [letters(last)]
     }
   }
 }
@@ -43,18 +35,11 @@ proof fn joined_words_read_back(words: [Text]) {
 proof fn word_is_one_run(word: Str) {
   require is_word(word)
   claim runs(letters(word)) == [letters(word)]
-
-  prove letters(word).find_where(c => is_separator(c)) is none
-  prove letters(word).split_where(c => is_separator(c)) == [letters(word)]
-  prove letters(word).size > 0
 }
 
 proof fn letters_join(front: Str, back: Str, whole: Str) {
   require whole == front + " " + back
   claim letters(whole) == letters(front) + [' '] + letters(back)
-
-  utf8_chars_join(front, " ")
-  utf8_chars_join(front + " ", back)
 }
 
 proof fn space_ends_a_run(front: [Char], back: [Char]) {
