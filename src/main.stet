@@ -49,6 +49,7 @@ IdentifyOptions is cli.Cli { ledger as "--ledger FILE" }
 
 // Issuing cards is the only thing that changes a file.
 claim never uses files except [files.read, record_cards]
+claim never uses record_cards except [issue]
 
 // Only these draw cards, and each claims that they're in the ledger.
 claim never uses cards.draw except [issue, reprint]
