@@ -28,7 +28,8 @@
 - A missing ledger is an error without `--new`, and a damaged one is never overwritten.
 - `--new` keeps a ledger that already exists.
 - A card for this number of places with a motif that's neither listed nor retired stops any command
-  that reads the ledger, since it may be a renamed motif whose designs would be issued again.
+  that reads the ledger, since it may be a renamed motif whose designs would be issued again. It
+  doesn't if the card has a retired motif too.
 - Old cards are compared under today's mirror partners and today's `reflections` line.
 - Cards with a retired motif, or for another number of places, stay in the ledger and use up nothing.
 - A card that no longer fits the plan can't be reprinted.
