@@ -186,6 +186,25 @@ test "printed cards are new designs with the right numbers, as the plan is edite
   })
 }
 
+test "retiring one mirror partner doesn't free the reflections of its cards" with scenarios {
+  with_tool(() => {
+    rules = "places 2\nmirror left right\nreflections same\n"
+    write_file("plan", rules + "motifs lotus left right")
+    expect run_command("issue plan ledger --new -n 4").exit_code == 0
+    expect recorded().sorted() == ["left left", "left right", "lotus left", "lotus lotus"]
+
+    write_file("plan", rules + "motifs lotus right\nretired left")
+    expect run_command("issue plan ledger")
+      == failed(1, "no cards were issued, since the plan has 0 designs left")
+
+    number = 1 + (recorded().find("lotus left") else panic("it was issued"))
+    expect run_command("identify plan right lotus --ledger ledger").stdout
+      .ends_with("Issued as card {number}.\n")
+    expect run_command("reprint plan ledger {number}")
+      == failed(1, "card {number} no longer fits the plan: lotus left")
+  })
+}
+
 test "a card for a real bowl has the reference's number, and is identified from any side" (
   seed: Int,
 ) with scenarios {
