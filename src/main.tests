@@ -105,9 +105,8 @@ const stamps: List<Text> = [
   "莲花", "fish", "fish-left", "7", "Café", "云", "Card", "wave", "x", "crane",
 ]
 
-// The first names are the bowl's motifs, and any others are retired.
-fn plan_text(bowl: Bowl, names: [Text]) -> Text {
-  count = bowl.symmetry.partners.size
+// The first `count` names are in use, and any others are retired.
+fn plan_text(bowl: Bowl, names: [Text], count: Size) -> Text {
   var text = "places {bowl.places}\nmotifs {names[..count].join(" ")}\n"
   for name in names[count..] { text.add("retired {name}\n") }
   for a, b in bowl.symmetry.partners {
@@ -146,6 +145,18 @@ fn repetition_of(ring: Ring) -> Text {
   }
 }
 
+// Adds the retired stamps to a bowl. Most become the partner of a stamp that had none.
+fn with_retired(bowl: Bowl, stamp_count: Size, edit rng: random.Rng) -> Bowl {
+  var partners = copy bowl.symmetry.partners
+  for retired in partners.size..stamp_count {
+    partners.push(retired)
+    other = rng.below(retired)
+    if partners[other] == other and rng.below(4) > 0 { partners.swap(other, retired) }
+  }
+
+  Bowl { ..bowl, symmetry: rings.Symmetry { ..bowl.symmetry, partners } }
+}
+
 // Each day the educator may reorder, retire or bring back motifs, and change partners and rules.
 test "printed cards are new designs with the right numbers, as the plan is edited" (seed: Int)
     with scenarios {
@@ -157,16 +168,15 @@ test "printed cards are new designs with the right numbers, as the plan is edite
       rng.shuffle(edit names)
       places = if rng.below(6) == 0 { usual_places + 1 } else { usual_places }
       bowl = model.drawn_bowl(2 + rng.below(3), places, edit rng)
-      write_file("plan", plan_text(bowl, names))
+      every_stamp = with_retired(bowl, names.size, edit rng)
+      write_file("plan", plan_text(every_stamp, names, bowl.motif_count()))
 
+      // A design is used if it looks like any visitor's bowl, whichever stamps that was made with.
       designs = model.designs(bowl)
       var unused = copy designs
       for card in given {
-        ring = ring_of(card, names)
-        if ring.all(motif => motif < bowl.symmetry.partners.size) {
-          views = model.views(bowl, ring)
-          unused.retain(design => not views.has(design))
-        }
+        taken = model.views(every_stamp, ring_of(card, names))
+        unused.retain(design => not model.views(bowl, design).any(view => taken.has(view)))
       }
 
       expect run_command("issue plan ledger -n {unused.size + 1}") == failed(
@@ -214,7 +224,7 @@ test "a card for a real bowl has the reference's number, and is identified from 
     bowl = model.real_bowl(edit rng)
     total = reference.design_count(bowl)
     if total == 0 { return }
-    write_file("plan", plan_text(bowl, stamps))
+    write_file("plan", plan_text(bowl, stamps, bowl.motif_count()))
     write_file("ledger", `{"cards":[]}`)
 
     card = issue_and_read(1, u8(rng.below(256)))[0]
