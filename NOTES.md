@@ -29,9 +29,12 @@
 - `--new` keeps a ledger that already exists.
 - A card for this number of places with a motif that's neither listed nor retired stops any command
   that reads the ledger, since it may be a renamed motif whose designs would be issued again. It
-  doesn't if the card has a retired motif too.
+  doesn't if the card has a retired motif too, and so does any mirror image of it that counts.
 - Old cards are compared under today's mirror partners and today's `reflections` line.
-- Cards with a retired motif, or for another number of places, stay in the ledger and use up nothing.
+- Cards for another number of places stay in the ledger and use up nothing.
+- A card with a retired motif stays in the ledger. With `reflections same`, it uses up its mirror
+  image, if today's motifs can stamp that. Otherwise it uses up nothing.
+- In counting and comparing today's designs, a motif whose partner is retired has no partner.
 - A card that no longer fits the plan can't be reprinted.
 - A crash after saving leaves cards recorded but not printed. They count as used.
 - `identify` gives the standard form of a ring that breaks a neighbor rule, but no number.

@@ -80,7 +80,7 @@ pub spec fn is_issue(before: [u8]?, after: [u8], plan: Plan, issued: [Card]) -> 
   }
 }
 
-// Whether a card uses up nothing, since it's for another number of places or has a retired motif.
+// Whether a card can't be stamped, since it's for another number of places or has a retired motif.
 pub spec fn is_set_aside(plan: Plan, text: Str) -> Bool {
   any names: List<Text> {
     has_words(text, names)
@@ -128,9 +128,29 @@ fn read_card(plan: Plan, number: Int, text: Str) -> Ring? {
     }
   }
 
-  names = split_words(text)
+  read_names(plan, number, split_words(text))
+}
+
+fn read_names(plan: Plan, number: Int, names: [Text]) -> Ring? {
   if names.size != plan.bowl.places or names.any(name => plan.is_retired(name)) { return none }
   names.map(name => plan.find(name) else fail UnknownMotif { card_number: number, name })
+}
+
+// Returns the rings that are taken, each under the number of the card that took it. A card with a
+// retired motif can't be stamped again, but its mirror image may be, with that motif's partner.
+pub fn Ledger.taken_for(self, plan: Plan) -> List<Card> {
+  var taken = @cards_for(plan)
+  if not plan.bowl.symmetry.has_reflections { return taken }
+  for index, text in @cards {
+    number = index + 1
+    names = split_words(text)
+    if not names.any(name => plan.is_retired(name)) { continue }
+    if read_names(plan, number, plan.in_mirror(names)) is some(ring) {
+      taken.push(Card { number, ring })
+    }
+  }
+
+  taken
 }
 
 // Records new cards with unused designs, and returns them.
@@ -142,7 +162,7 @@ pub fn Ledger.issue(edit self, plan: Plan, wanted: Int, edit rng: Rng) -> List<C
   }
 
   spec before = self
-  earlier = @cards_for(plan).map(card => card.ring)
+  earlier = @taken_for(plan).map(card => card.ring)
   picked = picking.pick(plan.bowl, earlier, wanted, edit rng)
   cards = List.filled_by(picked.size, at => Card { number: @cards.size + at + 1, ring: picked[at] })
   @cards.append(picked.map(ring => plan.spell(ring)))

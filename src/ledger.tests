@@ -45,6 +45,20 @@ test "a card with a retired motif is set aside, even if it has an unknown one to
   expect issued(edit ledger, "places 2\nmotifs a\nretired b", 1) == ["a a"]
 }
 
+test "a card with a retired motif uses up its mirror image only if reflections are the same" {
+  var ledger = Ledger { cards: ["left a"] }
+  rules = "places 2\nmotifs a right\nretired left\nmirror left right\n"
+  expect issued(edit ledger, rules + "reflections same", 2) == ["a a", "right right"]
+  expect issued(edit ledger, rules + "reflections same", 1) fails TooFewLeft { .. }
+  expect issued(edit ledger, rules, 1) == ["a right"]
+}
+
+test "an unknown motif stops new cards if the card's mirror image might be stamped" {
+  var ledger = Ledger { cards: ["left x"] }
+  rules = "places 2\nmotifs a right\nretired left\nmirror left right\nreflections same"
+  expect issued(edit ledger, rules, 1) fails UnknownMotif { card_number: 1, name: "x" }
+}
+
 test "a card that was retyped by hand keeps its number, and still counts as used" {
   var ledger = Ledger { cards: ["", " B，a ", "a\ta"] }
   expect issued(edit ledger, "places 2\nmotifs a b", 1) == ["b b"]

@@ -100,7 +100,8 @@ fn decode_ledger(file: cli.File, saved: [u8]) -> Ledger {
 fn unknown_motif(unknown: UnknownMotif) -> Failure {
   :bad_input(
     "card {unknown.card_number} has '{unknown.name}', which isn't in the plan. If you renamed it, "
-      + "rename it in the ledger too. If it's gone, add 'retired {unknown.name}' to the plan"
+      + "rename it in the ledger too. If it's gone, add 'retired {unknown.name}' to the plan, and "
+      + "keep any 'mirror' line that it had"
   )
 }
 
@@ -176,10 +177,6 @@ fn read_ledger(file: cli.File) -> Ledger {
   decode_ledger(file, saved)
 }
 
-fn cards_for(ledger: Ledger, plan: Plan) -> List<Card> {
-  ledger.cards_for(plan) catch e { fail unknown_motif(e) }
-}
-
 fn reprint(plan: Plan, ledger: Ledger, numbers: [Positive]) {
   claim before cards.draw(_, _, card) {
     numbers.get(cards.draw.calls.size) == card.number and ledger.has_card(plan, card)
@@ -187,7 +184,8 @@ fn reprint(plan: Plan, ledger: Ledger, numbers: [Positive]) {
 
   claim if succeeds { cards.draw.calls.size == numbers.size }
 
-  usable = cards_for(ledger, plan).filter(card => plan.bowl.is_design(card.ring))
+  fitting = ledger.cards_for(plan) catch e { fail unknown_motif(e) }
+  usable = fitting.filter(card => plan.bowl.is_design(card.ring))
   chosen = numbers.map(number => {
     text = ledger.cards.get(number - 1) else {
       issued = ledger.cards.size.with_noun("card", "cards")
@@ -223,9 +221,10 @@ fn identify(plan: Plan, ring: Ring, options: IdentifyOptions) {
   if options.ledger is some(file) {
     symmetry = plan.bowl.symmetry
     form = symmetry.standard_form(ring)
-    matches =
-      cards_for(read_ledger(file), plan).filter(card => symmetry.standard_form(card.ring) == form)
-    print(report.issued_as(matches.map(card => card.number)))
+    ledger = read_ledger(file)
+    taken = ledger.taken_for(plan) catch e { fail unknown_motif(e) }
+    matches = taken.filter(card => symmetry.standard_form(card.ring) == form)
+    print(report.issued_as(matches.map(card => card.number).sorted()))
   }
 }
 

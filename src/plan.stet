@@ -4,7 +4,7 @@ import ./bowl { Bowl, Places }
 import ./rings { Motif, Ring, Symmetry }
 import ./words { has_words, is_word, join_words, split_words }
 
-pub type Plan { pub readonly bowl: Bowl, names: Names, retired: Names }
+pub type Plan { pub readonly bowl: Bowl, names: Names, retired: Names, mirrors: Mirrors }
   claim @names.written.size == @bowl.motif_count()
   claim @names.are_apart_from(@retired)
 
@@ -73,6 +73,11 @@ pub fn Plan.find(self, name: Str) -> Motif? {
   @names.find(name)
 }
 
+// A ring's names as they'd look in a mirror. Unlike the bowl's symmetry, this knows retired motifs.
+pub fn Plan.in_mirror(self, names: [Text]) -> List<Text> {
+  names.reversed().map(name => @mirrors.partner_of(name))
+}
+
 spec fn is_same_name(a: Str, b: Str) -> Bool {
   has_key(a) and has_key(b) and unicode.name_key(a) == unicode.name_key(b)
 }
@@ -106,6 +111,11 @@ fn Names.add(edit self, name: Str) -> Bool {
   true
 }
 
+// What the 'mirror' lines say, of motifs in use and retired ones alike.
+type Mirrors { by_key: Map<Text, Text> = Map() }
+
+fn Mirrors.partner_of(self, name: Str) -> Text { @by_key.get(unicode.name_key(name)) else name }
+
 table Keyword | usage: Str {
   places      | "'places' takes one whole number, 1 or more"
   motifs      | "'motifs' takes one name or more"
@@ -131,18 +141,30 @@ fn Line.motif(self, names: Names, name: Str) -> Motif {
   names.find(name) else fail @error("'{name}' isn't on a 'motifs' line")
 }
 
+// The name as it's written where it's listed.
+fn Line.listed_name(self, in_use: Names, retired: Names, name: Str) -> Text {
+  if in_use.find(name) is some(motif) { return in_use.written[motif] }
+  at = retired.find(name) else fail @error("'{name}' isn't on a 'motifs' or 'retired' line")
+  retired.written[at]
+}
+
 // The lines may come in any order.
 pub fn parse(text: Str) -> Plan {
   lines = read_lines(text)
   names = read_names(lines)
   places = read_places(lines)
-  symmetry = Symmetry {
-    partners: read_partners(lines, names),
-    has_reflections: read_reflections(lines),
-  }
+  retired = read_retired(lines, names)
+  mirrors = read_mirrors(lines, names, retired)
 
+  // To the bowl, a motif whose partner is retired has none, and so is its own mirror image.
+  partners: List<Motif> = List.filled_by(
+    names.written.size,
+    motif => names.find(mirrors.partner_of(names.written[motif])) else motif,
+  )
+
+  symmetry = Symmetry { partners, has_reflections: read_reflections(lines) }
   apart = Set.of(lines_with(lines, :apart).map(line => line.pair(names)))
-  Plan { bowl: Bowl { places, symmetry, apart }, names, retired: read_retired(lines, names) }
+  Plan { bowl: Bowl { places, symmetry, apart }, names, retired, mirrors }
 }
 
 fn read_lines(text: Str) -> List<Line> {
@@ -224,19 +246,17 @@ fn read_reflections(lines: [Line]) -> Bool {
   }
 }
 
-fn read_partners(lines: [Line], names: Names) -> List<Motif> {
-  claim if succeeds { result.size == names.written.size }
-
-  var partners = Map<Motif, Motif>()
+fn read_mirrors(lines: [Line], in_use: Names, retired: Names) -> Mirrors {
+  var mirrors = Mirrors {}
   for line in lines_with(lines, :mirror) {
-    (a, b) = line.pair(names)
-    for (motif, partner) in [(a, b), (b, a)] {
-      earlier = partners.get_or_insert(motif, partner)
-      if earlier != partner {
-        fail line.error("'{names.written[motif]}' already mirrors '{names.written[earlier]}'")
-      }
+    [first, second] = line.words else fail line.misused()
+    a = line.listed_name(in_use, retired, first)
+    b = line.listed_name(in_use, retired, second)
+    for (name, partner) in [(a, b), (b, a)] {
+      earlier = mirrors.by_key.get_or_insert(unicode.name_key(name), partner)
+      if earlier != partner { fail line.error("'{name}' already mirrors '{earlier}'") }
     }
   }
 
-  List.filled_by(names.written.size, motif => partners.get(motif) else motif)
+  mirrors
 }

@@ -53,6 +53,9 @@ test "refuses a line that's unclear or contradicts another" {
   expect problem(start + "mirror a b\nmirror c b") == "4: 'b' already mirrors 'a'"
   expect problem(start + "mirror a a\nmirror a b") == "4: 'a' already mirrors 'a'"
   expect problem(start + "mirror a b\nmirror b a") == "no problem"
+  expect problem(start + "mirror a d") == "3: 'd' isn't on a 'motifs' or 'retired' line"
+  expect problem(start + "retired d\nmirror a D\nmirror d b") == "5: 'd' already mirrors 'a'"
+  expect problem(start + "retired d\napart a d") == "4: 'd' isn't on a 'motifs' line"
   expect problem(start + "reflections yes") == "3: 'reflections' takes 'same' or 'different'"
   expect problem(start + "retired d B") == "3: 'B' is still on a 'motifs' line"
   expect problem(start + "touch a b").starts_with("3: 'touch' isn't one of: places, motifs")
@@ -68,4 +71,10 @@ test "a name may be retired twice, and is no longer found" {
   plan = parse("places 2\nmotifs a\nretired b B\nretired b")
   expect plan.is_retired("B") and plan.find("b") is none
   expect not plan.is_retired("a") and not plan.is_retired("c")
+}
+
+test "a retired motif keeps its partner, which the bowl treats as having none" {
+  plan = parse("places 2\nmotifs a b c\nretired d\nmirror a D\nmirror b c")
+  expect plan.in_mirror(["A", "b", "d", "x"]) == ["x", "a", "c", "d"]
+  expect plan.bowl.symmetry.partners == [0, 2, 1]
 }
