@@ -3,8 +3,8 @@
 import json { Json }
 import random { Rng }
 import ./picking
-import ./plan { Plan, spelling_is_unique }
-import ./rings { Ring }
+import ./plan { Plan, spelling_has_no_retired_name, spelling_is_unique }
+import ./rings { Motif, Ring }
 import ./words { has_words, split_words }
 
 // Each card is its motifs' names, with spaces between. Card 1 is the first.
@@ -49,10 +49,30 @@ pub spec fn Ledger.has_card(self, plan: Plan, card: Card) -> Bool {
     and plan.is_spelling(@cards[card.number - 1], card.ring)
 }
 
+// Whether the card under this number has a retired motif, and this ring is its mirror image, when
+// that counts as the same design.
+pub spec fn Ledger.has_retired_reflection(self, plan: Plan, card: Card) -> Bool {
+  plan.bowl.symmetry.has_reflections
+    and 1 <= card.number <= @cards.size
+    and card.ring.size == plan.bowl.places
+    and is_retired_reflection(plan, @cards[card.number - 1], card.ring)
+}
+
+pub spec fn is_retired_reflection(plan: Plan, text: Str, ring: [Motif]) -> Bool {
+  any names: List<Text> {
+    has_words(text, names)
+      and any name in names { plan.is_retired_name(name) }
+      and any image: List<Text> {
+        plan.is_mirror_image(names, image) and plan.are_names_of(image, ring)
+      }
+  }
+}
+
 // Whether no earlier card in the ledger has this one's design.
 pub spec fn Ledger.is_first_of_its_design(self, plan: Plan, card: Card) -> Bool {
   every other: Card {
-    if other.number < card.number and @has_card(plan, other) {
+    if other.number < card.number
+        and (@has_card(plan, other) or @has_retired_reflection(plan, other)) {
       not plan.bowl.symmetry.is_same_design(other.ring, card.ring)
     }
   }
@@ -131,7 +151,36 @@ fn read_card(plan: Plan, number: Int, text: Str) -> Ring? {
   read_names(plan, number, split_words(text))
 }
 
+fn read_reflection(plan: Plan, number: Int, text: Str) -> Ring? {
+  claim every ring: Ring {
+    if ring.size == plan.bowl.places and is_retired_reflection(plan, text, ring) {
+      succeeds and result == ring
+    }
+  }
+
+  names = split_words(text)
+  if not names.any(name => plan.is_retired(name)) { return none }
+  image = plan.in_mirror(names)
+  prove every other: List<Text> {
+    if plan.is_mirror_image(names, other) { other == image }
+  }
+
+  read_names(plan, number, image)
+}
+
 fn read_names(plan: Plan, number: Int, names: [Text]) -> Ring? {
+  claim if succeeds {
+    (result is none)
+      == (names.size != plan.bowl.places or any name in names { plan.is_retired_name(name) })
+  }
+
+  claim if succeeds and result is some(ring) { plan.are_names_of(names, ring) }
+  claim every ring: Ring {
+    if ring.size == plan.bowl.places and plan.are_names_of(names, ring) {
+      succeeds and result == ring
+    }
+  }
+
   if names.size != plan.bowl.places or names.any(name => plan.is_retired(name)) { return none }
   names.map(name => plan.find(name) else fail UnknownMotif { card_number: number, name })
 }
@@ -139,15 +188,17 @@ fn read_names(plan: Plan, number: Int, names: [Text]) -> Ring? {
 // Returns the rings that are taken, each under the number of the card that took it. A card with a
 // retired motif can't be stamped again, but its mirror image may be, with that motif's partner.
 pub fn Ledger.taken_for(self, plan: Plan) -> List<Card> {
+  claim if succeeds {
+    every card: Card {
+      if @has_card(plan, card) or @has_retired_reflection(plan, card) { result.has(card) }
+    }
+  }
+
   var taken = @cards_for(plan)
   if not plan.bowl.symmetry.has_reflections { return taken }
   for index, text in @cards {
     number = index + 1
-    names = split_words(text)
-    if not names.any(name => plan.is_retired(name)) { continue }
-    if read_names(plan, number, plan.in_mirror(names)) is some(ring) {
-      taken.push(Card { number, ring })
-    }
+    if read_reflection(plan, number, text) is some(ring) { taken.push(Card { number, ring }) }
   }
 
   taken
@@ -167,9 +218,22 @@ pub fn Ledger.issue(edit self, plan: Plan, wanted: Int, edit rng: Rng) -> List<C
   cards = List.filled_by(picked.size, at => Card { number: @cards.size + at + 1, ring: picked[at] })
   @cards.append(picked.map(ring => plan.spell(ring)))
 
+  // The new cards have no retired motif.
+  prove every other: Card {
+    if @has_retired_reflection(plan, other) { other.number <= before.cards.size }
+  } by {
+    if before.cards.size < other.number <= @cards.size {
+      spelling_has_no_retired_name(
+        plan,
+        @cards[other.number - 1],
+        picked[other.number - before.cards.size - 1],
+      )
+    }
+  }
+
   // An earlier card is either an old one, which `pick` was given, or one that it has just picked.
   prove every other: Card {
-    if @has_card(plan, other) {
+    if @has_card(plan, other) or @has_retired_reflection(plan, other) {
       if other.number <= before.cards.size {
         earlier.has(other.ring)
       } else {
@@ -177,7 +241,7 @@ pub fn Ledger.issue(edit self, plan: Plan, wanted: Int, edit rng: Rng) -> List<C
       }
     }
   } by {
-    if other.number > before.cards.size {
+    if other.number > before.cards.size and @has_card(plan, other) {
       spelling_is_unique(
         plan,
         @cards[other.number - 1],

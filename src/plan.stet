@@ -58,6 +58,25 @@ pub spec fn Plan.is_retired_name(self, name: Str) -> Bool {
   any retired in @retired.written { is_same_name(name, retired) }
 }
 
+pub proof fn spelling_has_no_retired_name(plan: Plan, text: Str, ring: [Motif]) {
+  require plan.is_spelling(text, ring)
+  claim every names: List<Text> {
+    if has_words(text, names) {
+      every name in names { not plan.is_retired_name(name) }
+    }
+  }
+
+  prove every names: List<Text> {
+    every spelled: List<Text> {
+      if has_words(text, names) and has_words(text, spelled) { names == spelled }
+    }
+  } by {
+    if has_words(text, names) and has_words(text, spelled) {
+      words.words_are_unique(text, names, spelled)
+    }
+  }
+}
+
 pub fn Plan.is_retired(self, name: Str) -> Bool {
   claim result == @is_retired_name(name)
   claim every motif: Motif {
@@ -73,8 +92,16 @@ pub fn Plan.find(self, name: Str) -> Motif? {
   @names.find(name)
 }
 
+// Whether each name faces its partner, when the image is read backward.
+pub spec fn Plan.is_mirror_image(self, names: [Text], image: [Text]) -> Bool {
+  image.size == names.size
+    and every at, name in image { name == @mirrors.partner_of(names[names.size - 1 - at]) }
+}
+
 // A ring's names as they'd look in a mirror. Unlike the bowl's symmetry, this knows retired motifs.
 pub fn Plan.in_mirror(self, names: [Text]) -> List<Text> {
+  claim @is_mirror_image(names, result)
+
   names.reversed().map(name => @mirrors.partner_of(name))
 }
 
