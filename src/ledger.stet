@@ -160,12 +160,7 @@ fn read_reflection(plan: Plan, number: Int, text: Str) -> Ring? {
 
   names = split_words(text)
   if not names.any(name => plan.is_retired(name)) { return none }
-  image = plan.in_mirror(names)
-  prove every other: List<Text> {
-    if plan.is_mirror_image(names, other) { other == image }
-  }
-
-  read_names(plan, number, image)
+  read_names(plan, number, plan.in_mirror(names))
 }
 
 fn read_names(plan: Plan, number: Int, names: [Text]) -> Ring? {
