@@ -357,3 +357,14 @@ test "a reader that goes away ends the tool with 141" with scenarios {
     expect process.wait_for_exit(1m) == 141
   })
 }
+
+test "issue says which cards were recorded if its reader goes away" with scenarios {
+  with_tool(() => {
+    process = start_command("issue plan ledger --new -n 2")
+    process.close_output()
+    expect process.wait_for_exit(1m) == 141
+    expect recorded().size == 2
+    expect process.stderr()
+      == "bowl: these cards are in the ledger, so use reprint to get them: 1 2\n"
+  })
+}
