@@ -54,8 +54,8 @@ claim never uses record_cards except [issue]
 // Only these draw cards, and each claims that they're in the ledger.
 claim never uses cards.draw except [issue, reprint]
 
-// The ways that a run can fail. Each one holds the message for the user.
-type Failure = refused(Text) | bad_input(Text) | output_lost(Text)
+// The ways that a run can fail. Any text is the message for the user.
+type Failure = refused(Text) | bad_input(Text) | output_lost(Text) | reader_gone
 
 fn read_plan(file: cli.File) -> Plan {
   text = io.read_text(file.path()) catch e { fail Failure.bad_input(e.unquoted()) }
@@ -65,8 +65,10 @@ fn read_plan(file: cli.File) -> Plan {
   }
 }
 
+// `io.with_stdout` would end the run at a closed pipe, before `issue` could say what it recorded.
 fn print(text: Str) {
-  io.with_stdout(add => add(text)) catch e {
+  io.write_stdout(text) catch e {
+    if e.reason is :closed { fail Failure.reader_gone }
     fail Failure.output_lost("the output is incomplete: {e.unquoted()}")
   }
 }
@@ -253,6 +255,7 @@ fn main() -> u8 {
       :refused(message) => report_error(1, message)
       :bad_input(message) => report_error(2, message)
       :output_lost(message) => report_error(3, message)
+      :reader_gone => 141
     }
   }
 
