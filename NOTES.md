@@ -11,11 +11,18 @@
 - **Does a ring of one place touch itself?** Here it does, where the ring closes.
 - **What makes a design "used"?** Here, only being issued as a card. Identifying a ring that a
   visitor made up doesn't use it.
+- **Should the ledger remember mirror partners?** Here it doesn't, so changing or deleting a `mirror`
+  line frees the reflections of old cards. If each card recorded its mirror image they'd stay used,
+  but the ledger's format would change, and a mistaken `mirror` line would count for good.
+- **Should a card of another size stop `issue`?** Here it's taken to be for another bowl. So a card
+  that loses a space when the ledger is edited by hand no longer counts as used. The alternative is
+  one ledger for each size of bowl, and refusing any card that doesn't fit.
 
 ## Rules that must always hold
 
 1. No two visitors get the same design: no card is a rotation of an earlier one, or a reflection
-   when those count as equal. That holds across runs, crashes and edits to the plan.
+   when those count as equal. That holds across runs, crashes and edits to the plan, within one
+   ledger and going by today's `mirror` lines.
 2. No card puts two motifs side by side that should not touch, even where the ring closes.
 3. The count is exact, and the counts by symmetry add up to it.
 4. Two rings have the same standard form exactly when they're the same design.
@@ -29,7 +36,8 @@
 - `--new` keeps a ledger that already exists.
 - A card for this number of places with a motif that's neither listed nor retired stops any command
   that reads the ledger, since it may be a renamed motif whose designs would be issued again. It
-  doesn't if the card has a retired motif too, and so does any mirror image of it that counts.
+  doesn't if the card has a retired motif too, except that `issue` and `identify` still stop if
+  reflections count as the same and the card's mirror image has none.
 - Old cards are compared under today's mirror partners and today's `reflections` line.
 - Cards for another number of places stay in the ledger and use up nothing.
 - A card with a retired motif stays in the ledger. With `reflections same`, it uses up its mirror
@@ -37,6 +45,6 @@
 - In counting and comparing today's designs, a motif whose partner is retired has no partner.
 - A card that no longer fits the plan can't be reprinted.
 - A crash after saving leaves cards recorded but not printed. They count as used.
-- `identify` gives the standard form of a ring that breaks a neighbor rule, but no number.
+- `identify` gives the standard form of a ring that breaks a neighbor rule, but no number or card.
 - `list` shows 50 designs unless `--limit` says otherwise.
 - Commas separate names as spaces do, in a plan and in a ring.
