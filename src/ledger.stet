@@ -108,6 +108,15 @@ pub spec fn is_set_aside(plan: Plan, text: Str) -> Bool {
   }
 }
 
+// Whether no card is passed over, unless it's set aside.
+pub spec fn are_understood(plan: Plan, cards: [Text]) -> Bool {
+  every text in cards {
+    is_set_aside(plan, text) or any ring: Ring {
+      ring.size == plan.bowl.places and plan.is_spelling(text, ring)
+    }
+  }
+}
+
 // Returns the cards that could be stamped with this plan's places and motifs. A name that the plan
 // doesn't know at all is refused, since it may be an old name for a motif that's still in use.
 pub fn Ledger.cards_for(self, plan: Plan) -> List<Card> {
@@ -183,6 +192,7 @@ fn read_names(plan: Plan, number: Int, names: [Text]) -> Ring? {
 // Returns the rings that are taken, each under the number of the card that took it. A card with a
 // retired motif can't be stamped again, but its mirror image may be, with that motif's partner.
 pub fn Ledger.taken_for(self, plan: Plan) -> List<Card> {
+  claim if succeeds { are_understood(plan, @cards) }
   claim if succeeds {
     every card: Card {
       if @has_card(plan, card) or @has_retired_reflection(plan, card) { result.has(card) }
@@ -203,6 +213,7 @@ pub fn Ledger.taken_for(self, plan: Plan) -> List<Card> {
 pub fn Ledger.issue(edit self, plan: Plan, wanted: Int, edit rng: Rng) -> List<Card> {
   require wanted >= 0
   claim if fails { @cards == old @cards }
+  claim if succeeds { are_understood(plan, old @cards) }
   claim if succeeds {
     result.size == wanted and @has_issued(old @cards, plan, result)
   }
