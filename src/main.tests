@@ -267,6 +267,17 @@ test "issue leaves alone a ledger that it can't trust" with scenarios {
   })
 }
 
+test "a card that has lost a space stops issue" with scenarios {
+  with_tool(() => {
+    write_file("plan", "places 3\nmotifs lily\n")
+    write_file("ledger", `{"cards": ["lily lilylily"]}`)
+    result = run_command("issue plan ledger")
+    expect result.exit_code == 2 and result.stdout == ""
+    expect result.stderr.contains("card 1 has 'lilylily'")
+    expect recorded() == ["lily lilylily"]
+  })
+}
+
 // With the same seed, the two would pick the same designs if either missed the other's cards.
 test "two runs at once act as if one ran after the other" with scenarios {
   with_tool(() => {
