@@ -90,12 +90,25 @@ pub spec fn Ledger.has_issued(self, before: [Text], plan: Plan, issued: [Card]) 
     }
 }
 
-// Whether a file that held `before` and then `after` kept its cards, and gained just these new
-// ones.
+// Whether a file that held `before` and then `after` had no unknown name, kept its cards, and
+// gained just these new ones.
 pub spec fn is_issue(before: [u8]?, after: [u8], plan: Plan, issued: [Card]) -> Bool {
   any was: Ledger {
-    was.is_saved_as(before) and any now: Ledger {
+    was.is_saved_as(before) and are_known(plan, was.cards) and any now: Ledger {
       now.is_saved_as(after) and now.has_issued(was.cards, plan, issued)
+    }
+  }
+}
+
+// Whether the plan lists or retires every name on every card.
+pub spec fn are_known(plan: Plan, cards: [Text]) -> Bool {
+  every text in cards { has_known_names(plan, text) }
+}
+
+pub spec fn has_known_names(plan: Plan, text: Str) -> Bool {
+  every names: List<Text> {
+    if has_words(text, names) {
+      every name in names { plan.is_known_name(name) }
     }
   }
 }
@@ -120,6 +133,7 @@ pub spec fn are_understood(plan: Plan, cards: [Text]) -> Bool {
 // Returns the cards that could be stamped with this plan's places and motifs. A name that the plan
 // doesn't know at all is refused, since it may be an old name for a motif that's still in use.
 pub fn Ledger.cards_for(self, plan: Plan) -> List<Card> {
+  claim succeeds == are_known(plan, @cards)
   claim if succeeds {
     every card in result { @has_card(plan, card) }
   }
@@ -192,6 +206,7 @@ fn read_names(plan: Plan, number: Int, names: [Text]) -> Ring? {
 // Returns the rings that are taken, each under the number of the card that took it. A card with a
 // retired motif can't be stamped again, but its mirror image may be, with that motif's partner.
 pub fn Ledger.taken_for(self, plan: Plan) -> List<Card> {
+  claim succeeds == are_known(plan, @cards)
   claim if succeeds { are_understood(plan, @cards) }
   claim if succeeds {
     every card: Card {
@@ -213,7 +228,10 @@ pub fn Ledger.taken_for(self, plan: Plan) -> List<Card> {
 pub fn Ledger.issue(edit self, plan: Plan, wanted: Int, edit rng: Rng) -> List<Card> {
   require wanted >= 0
   claim if fails { @cards == old @cards }
-  claim if succeeds { are_understood(plan, old @cards) }
+  claim if succeeds {
+    are_known(plan, old @cards) and are_understood(plan, old @cards)
+  }
+
   claim if succeeds {
     result.size == wanted and @has_issued(old @cards, plan, result)
   }

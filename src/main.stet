@@ -7,7 +7,7 @@ import system
 import ./cards
 import ./catalog { Catalog }
 import ./census { Census }
-import ./ledger { Card, Ledger, UnknownMotif, is_issue }
+import ./ledger { Card, Ledger, UnknownMotif, are_known, is_issue }
 import ./picking { TooFewLeft }
 import ./plan { Plan }
 import ./report
@@ -180,6 +180,7 @@ fn read_ledger(file: cli.File) -> Ledger {
 }
 
 fn reprint(plan: Plan, ledger: Ledger, numbers: [Positive]) {
+  claim if succeeds { are_known(plan, ledger.cards) }
   claim before cards.draw(_, _, card) {
     numbers.get(cards.draw.calls.size) == card.number and ledger.has_card(plan, card)
   }
@@ -213,6 +214,10 @@ fn read_ring(plan: Plan, words: [Text]) -> Ring {
 }
 
 fn identify(plan: Plan, ring: Ring, options: IdentifyOptions) {
+  claim if succeeds and options.ledger is not none {
+    last read_ledger returned ledger and are_known(plan, ledger.cards)
+  }
+
   print(report.standard_form(plan, ring))
   if plan.bowl.first_clash(ring) is some(place) {
     fail Failure.refused(report.clash(plan, ring, place))

@@ -278,6 +278,52 @@ test "a card that has lost a space stops issue" with scenarios {
   })
 }
 
+fn write_ledger(cards: [List<Text>]) {
+  quoted = cards.map(names => "\"{names.join(" ")}\"")
+  write_file("ledger", "\{\"cards\": [{quoted.join(", ")}]}")
+}
+
+test "every command that reads the ledger stops at its first unknown name" (seed: Int)
+    with scenarios {
+  with_tool(() => {
+    var rng = random.new(seed)
+    reflections = ["same", "different"][rng.below(2)]
+    write_file("plan", "places 3\nmotifs a b c\nretired d e\nmirror b d\nreflections {reflections}")
+
+    known: List<Text> = ["a", "B", "c", "d", "E"]
+    unknown: List<Text> = ["ab", "X"]
+    pool = known + known + unknown
+    var cards: List<List<Text>> = [["a", "a", "a"]]
+    for _ in 0..3 {
+      cards.push(List.filled_by(rng.below(6), _ => pool[rng.below(pool.size)]))
+    }
+
+    write_ledger(cards)
+    saved = read_file("ledger")
+
+    var slips = List<Text>()
+    for index, card in cards {
+      for name in card {
+        if unknown.has(name) { slips.push("bowl: card {index + 1} has '{name}',") }
+      }
+    }
+
+    for command in [
+      "reprint plan ledger 1",
+      "identify plan a b c --ledger ledger",
+      "issue plan ledger --new",
+    ] {
+      result = run_command(command)
+      if slips.first() is some(slip) {
+        expect result.exit_code == 2 and result.stderr.starts_with(slip)
+        expect result.stdout == "" and read_file("ledger") == saved
+      } else {
+        expect result.exit_code == 0
+      }
+    }
+  })
+}
+
 // With the same seed, the two would pick the same designs if either missed the other's cards.
 test "two runs at once act as if one ran after the other" with scenarios {
   with_tool(() => {

@@ -58,6 +58,11 @@ pub spec fn Plan.is_retired_name(self, name: Str) -> Bool {
   any retired in @retired.written { is_same_name(name, retired) }
 }
 
+// Whether the plan lists or retires this name.
+pub spec fn Plan.is_known_name(self, name: Str) -> Bool {
+  @is_retired_name(name) or any motif: Motif { @is_name_of(name, motif) }
+}
+
 pub proof fn spelling_has_no_retired_name(plan: Plan, text: Str, ring: [Motif]) {
   require plan.is_spelling(text, ring)
   claim every names: List<Text> {
