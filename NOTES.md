@@ -14,9 +14,6 @@
 - **Should the ledger remember mirror partners?** Here it doesn't, so changing or deleting a `mirror`
   line frees the reflections of old cards. If each card recorded its mirror image they'd stay used,
   but the ledger's format would change, and a mistaken `mirror` line would count for good.
-- **Should a card of another size stop `issue`?** Here it's taken to be for another bowl. So a card
-  that loses a space when the ledger is edited by hand no longer counts as used. The alternative is
-  one ledger for each size of bowl, and refusing any card that doesn't fit.
 
 ## Rules that must always hold
 
@@ -28,18 +25,14 @@
 4. Two rings have the same standard form exactly when they're the same design.
 5. Every design has one number, from 1 to the count, and no two share one.
 6. A card is recorded before it's printed, and a recorded card is never lost.
+7. No command succeeds on a ledger that has a name which the plan neither lists nor retires.
 
 ## Other rules
 
 - `issue` gives all the cards that were asked for, or none.
 - A missing ledger is an error without `--new`, and a damaged one is never overwritten.
 - `--new` keeps a ledger that already exists.
-- A card for this number of places with a motif that's neither listed nor retired stops any command
-  that reads the ledger, since it may be a renamed motif whose designs would be issued again. It
-  doesn't if the card has a retired motif too, except that `issue` and `identify` still stop if
-  reflections count as the same and the card's mirror image has none.
 - Old cards are compared under today's mirror partners and today's `reflections` line.
-- Cards for another number of places stay in the ledger and use up nothing.
 - A card with a retired motif stays in the ledger. With `reflections same`, it uses up its mirror
   image, if today's motifs can stamp that. Otherwise it uses up nothing.
 - In counting and comparing today's designs, a motif whose partner is retired has no partner.

@@ -131,7 +131,8 @@ pub spec fn are_understood(plan: Plan, cards: [Text]) -> Bool {
 }
 
 // Returns the cards that could be stamped with this plan's places and motifs. A name that the plan
-// doesn't know at all is refused, since it may be an old name for a motif that's still in use.
+// doesn't know at all is refused on a card of any size, since it may be an old name for a motif
+// that's still in use, or two names that have lost the space between them.
 pub fn Ledger.cards_for(self, plan: Plan) -> List<Card> {
   claim succeeds == are_known(plan, @cards)
   claim if succeeds {
@@ -160,6 +161,7 @@ pub fn Ledger.cards_for(self, plan: Plan) -> List<Card> {
 }
 
 fn read_card(plan: Plan, number: Int, text: Str) -> Ring? {
+  claim succeeds == has_known_names(plan, text)
   claim if succeeds { (result is none) == is_set_aside(plan, text) }
   claim if succeeds and result is some(ring) {
     ring.size == plan.bowl.places and plan.is_spelling(text, ring)
@@ -171,36 +173,42 @@ fn read_card(plan: Plan, number: Int, text: Str) -> Ring? {
     }
   }
 
-  read_names(plan, number, split_words(text))
+  names = split_words(text)
+  for name in names {
+    if not plan.knows(name) { fail UnknownMotif { card_number: number, name } }
+  }
+
+  read_names(plan, names)
 }
 
-fn read_reflection(plan: Plan, number: Int, text: Str) -> Ring? {
+fn read_reflection(plan: Plan, text: Str) -> Ring? {
   claim every ring: Ring {
-    if ring.size == plan.bowl.places and is_retired_reflection(plan, text, ring) {
-      succeeds and result == ring
-    }
+    if ring.size == plan.bowl.places and is_retired_reflection(plan, text, ring) { result == ring }
   }
 
   names = split_words(text)
   if not names.any(name => plan.is_retired(name)) { return none }
-  read_names(plan, number, plan.in_mirror(names))
+  read_names(plan, plan.in_mirror(names))
 }
 
-fn read_names(plan: Plan, number: Int, names: [Text]) -> Ring? {
-  claim if succeeds {
+fn read_names(plan: Plan, names: [Text]) -> Ring? {
+  claim if every name in names { plan.is_known_name(name) } {
     (result is none)
       == (names.size != plan.bowl.places or any name in names { plan.is_retired_name(name) })
   }
 
-  claim if succeeds and result is some(ring) { plan.are_names_of(names, ring) }
-  claim every ring: Ring {
-    if ring.size == plan.bowl.places and plan.are_names_of(names, ring) {
-      succeeds and result == ring
-    }
+  claim if result is some(ring) {
+    ring.size == plan.bowl.places and plan.are_names_of(names, ring)
   }
 
-  if names.size != plan.bowl.places or names.any(name => plan.is_retired(name)) { return none }
-  names.map(name => plan.find(name) else fail UnknownMotif { card_number: number, name })
+  claim every ring: Ring {
+    if ring.size == plan.bowl.places and plan.are_names_of(names, ring) { result == ring }
+  }
+
+  if names.size != plan.bowl.places { return none }
+  var ring = Ring()
+  for name in names { ring.push(try plan.find(name)) }
+  ring
 }
 
 // Returns the rings that are taken, each under the number of the card that took it. A card with a
@@ -218,7 +226,7 @@ pub fn Ledger.taken_for(self, plan: Plan) -> List<Card> {
   if not plan.bowl.symmetry.has_reflections { return taken }
   for index, text in @cards {
     number = index + 1
-    if read_reflection(plan, number, text) is some(ring) { taken.push(Card { number, ring }) }
+    if read_reflection(plan, text) is some(ring) { taken.push(Card { number, ring }) }
   }
 
   taken

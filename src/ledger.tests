@@ -26,7 +26,12 @@ test "once reflections count as the same, an old card uses up its reflection" {
 
 test "cards for a bowl of another size are kept, and use up nothing" {
   var ledger = Ledger { cards: ["a a", "x y"] }
-  expect issued(edit ledger, "places 3\nmotifs a", 1) == ["a a a"]
+  expect issued(edit ledger, "places 3\nmotifs a", 1) fails UnknownMotif {
+    card_number: 2,
+    name: "x",
+  }
+
+  expect issued(edit ledger, "places 3\nmotifs a\nretired x y", 1) == ["a a a"]
   expect ledger.cards == ["a a", "x y", "a a a"]
 }
 
@@ -40,9 +45,14 @@ test "a motif that has left the plan stops new cards until it's retired" {
   expect issued(edit ledger, "places 2\nmotifs a c\nretired b", 2) == ["a c", "c c"]
 }
 
-test "a card with a retired motif is set aside, even if it has an unknown one too" {
+test "a card with a retired motif is set aside, unless it has an unknown one too" {
   var ledger = Ledger { cards: ["b x"] }
-  expect issued(edit ledger, "places 2\nmotifs a\nretired b", 1) == ["a a"]
+  expect issued(edit ledger, "places 2\nmotifs a\nretired b", 1) fails UnknownMotif {
+    card_number: 1,
+    name: "x",
+  }
+
+  expect issued(edit ledger, "places 2\nmotifs a\nretired b x", 1) == ["a a"]
 }
 
 test "a card with a retired motif uses up its mirror image only if reflections are the same" {

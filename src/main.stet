@@ -101,9 +101,9 @@ fn decode_ledger(file: cli.File, saved: [u8]) -> Ledger {
 
 fn unknown_motif(unknown: UnknownMotif) -> Failure {
   :bad_input(
-    "card {unknown.card_number} has '{unknown.name}', which isn't in the plan. If you renamed it, "
-      + "rename it in the ledger too. If it's gone, add 'retired {unknown.name}' to the plan, and "
-      + "keep any 'mirror' line that it had"
+    "card {unknown.card_number} has '{unknown.name}', which isn't in the plan. If it's mistyped, "
+      + "correct it in the ledger. If you renamed it, rename it in the ledger too. If it's gone, "
+      + "add 'retired {unknown.name}' to the plan, and keep any 'mirror' line that it had"
   )
 }
 
@@ -213,11 +213,22 @@ fn read_ring(plan: Plan, words: [Text]) -> Ring {
   ring
 }
 
+fn find_cards(plan: Plan, file: cli.File, ring: Ring) -> List<Int> {
+  symmetry = plan.bowl.symmetry
+  form = symmetry.standard_form(ring)
+  ledger = read_ledger(file)
+  taken = ledger.taken_for(plan) catch e { fail unknown_motif(e) }
+  matches = taken.filter(card => symmetry.standard_form(card.ring) == form)
+  matches.map(card => card.number).sorted()
+}
+
 fn identify(plan: Plan, ring: Ring, options: IdentifyOptions) {
   claim if succeeds and options.ledger is not none {
     last read_ledger returned ledger and are_known(plan, ledger.cards)
   }
 
+  // A bad ledger stops the command before anything is printed.
+  numbers = if options.ledger is some(file) { find_cards(plan, file, ring) } else { none }
   print(report.standard_form(plan, ring))
   if plan.bowl.first_clash(ring) is some(place) {
     fail Failure.refused(report.clash(plan, ring, place))
@@ -225,14 +236,7 @@ fn identify(plan: Plan, ring: Ring, options: IdentifyOptions) {
 
   catalog = Catalog(plan.bowl)
   print("Design {catalog.number_of(ring)} of {catalog.total}\n")
-  if options.ledger is some(file) {
-    symmetry = plan.bowl.symmetry
-    form = symmetry.standard_form(ring)
-    ledger = read_ledger(file)
-    taken = ledger.taken_for(plan) catch e { fail unknown_motif(e) }
-    matches = taken.filter(card => symmetry.standard_form(card.ring) == form)
-    print(report.issued_as(matches.map(card => card.number).sorted()))
-  }
+  if numbers is some(found) { print(report.issued_as(found)) }
 }
 
 fn run(command: Command) {

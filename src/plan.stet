@@ -97,6 +97,12 @@ pub fn Plan.find(self, name: Str) -> Motif? {
   @names.find(name)
 }
 
+pub fn Plan.knows(self, name: Str) -> Bool {
+  claim result == @is_known_name(name)
+
+  @find(name) is not none or @is_retired(name)
+}
+
 // Whether each name faces its partner, when the image is read backward.
 pub spec fn Plan.is_mirror_image(self, names: [Text], image: [Text]) -> Bool {
   image.size == names.size
