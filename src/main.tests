@@ -407,6 +407,23 @@ test "a plan that can't be used is reported" with scenarios {
   })
 }
 
+test "a comment mark in a name is refused" with scenarios {
+  with_tool(() => {
+    write_file("plan", "places 3\nmotifs stamp#1 stamp#2\n")
+    expect run_command("count plan") == failed(
+      2,
+      "plan, line 2: 'stamp#1' has a comment mark in it. To start a comment, put a space before the mark",
+    )
+  })
+}
+
+test "a Chinese keyboard's mark starts a comment too" with scenarios {
+  with_tool(() => {
+    write_file("plan", "＃小碗\nplaces 2 #bowl#7\nmotifs 莲花 云 ＃ 两种纹样\n")
+    expect run_command("list plan") == printed("1\t莲花 莲花\n2\t莲花 云\n3\t云 云")
+  })
+}
+
 test "a reader that goes away ends the tool with 141" with scenarios {
   with_tool(() => {
     process = start_command("count plan")
