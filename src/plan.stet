@@ -123,8 +123,12 @@ spec fn is_same_name(a: Str, b: Str) -> Bool {
 // A proof has to be told that making a key didn't run out of memory.
 spec fn has_key(name: Str) -> Bool { unicode.name_key(name) returns _ }
 
+spec fn is_name(text: Str) -> Bool {
+  is_word(text) and not text.contains("#") and not text.contains("＃")
+}
+
 type Names { written: List<Text> = [], by_key: Map<Text, Motif> = Map() }
-  claim every name in @written { is_word(name) }
+  claim every name in @written { is_name(name) }
   claim every motif, name in @written {
     has_key(name) and @by_key.get(unicode.name_key(name)) == motif
   }
@@ -140,7 +144,7 @@ fn Names.find(self, name: Str) -> Motif? { @by_key.get(unicode.name_key(name)) }
 
 // Returns false if the name is already there.
 fn Names.add(edit self, name: Str) -> Bool {
-  proved require is_word(name)
+  proved require is_name(name)
 
   key = unicode.name_key(name)
   if @by_key.has(key) { return false }
@@ -164,7 +168,7 @@ table Keyword | usage: Str {
 }
 
 type Line { number: Int, keyword: Keyword, words: List<Text> }
-  claim every word in @words { is_word(word) }
+  claim every word in @words { is_name(word) }
 
 fn Line.error(self, message: Str) -> PlanError { PlanError { line_number: @number, message } }
 
@@ -209,7 +213,7 @@ fn read_lines(text: Str) -> List<Line> {
   var lines = List<Line>()
   for index, line in text.trim_prefix("\u{feff}").lines() {
     number = index + 1
-    words = split_words(line.cut('#').0)
+    words = words_before_comment(number, line)
     if words.any(word => word.char_list().any(c => c.is_unsafe_to_print())) {
       fail PlanError { line_number: number, message: "the line has a control character" }
     }
@@ -224,6 +228,25 @@ fn read_lines(text: Str) -> List<Line> {
   }
 
   lines
+}
+
+fn words_before_comment(_number: Int, line: Str) -> List<Text> {
+  claim if succeeds {
+    every word in result { is_name(word) }
+  }
+
+  // They're the line's first words, each whole, and what's left out starts with a comment mark.
+  claim every all: List<Text> {
+    if succeeds and has_words(line, all) {
+      result.size <= all.size
+        and result == all[..result.size]
+        and if all.get(result.size) is some(next) {
+          next.starts_with("#") or next.starts_with("＃")
+        }
+    }
+  }
+
+  split_words(line.cut('#').0)
 }
 
 fn lines_with(lines: [Line], keyword: Keyword) -> List<Line> {

@@ -61,6 +61,29 @@ test "refuses a line that's unclear or contradicts another" {
   expect problem(start + "touch a b").starts_with("3: 'touch' isn't one of: places, motifs")
 }
 
+test "either mark starts a comment wherever a word could begin" {
+  comment = each("#", "＃") + each("", "c", " c#d ＃ e＃ \u{1b}")
+  gap = each(" ", "\t", "\u{a0}", "\u{3000}", ",", "，", "、")
+  plan = parse("\u{feff}{comment}\r\n{gap}{comment}\nplaces 2\nmotifs a 云{gap}{comment}\nmotifs b")
+  expect plan.names.written == ["a", "云", "b"]
+}
+
+test "either mark is refused inside or at the end of any word" {
+  line =
+    each("places 12", "motifs 莲花 a", "mirror a b", "apart a b", "reflections same", "retired xy")
+  mark = each("#", "＃")
+  words = split_words(line)
+  for index, word in words {
+    chars = word.char_list()
+    for at in 1..=chars.size {
+      var marked = copy words
+      marked[index] = Text.from_chars(chars[..at]) + mark + Text.from_chars(chars[at..])
+      expect problem("# A plan.\n\n{marked.join("，")} # note")
+        .starts_with("3: '{marked[index]}' has a comment mark")
+    }
+  }
+}
+
 test "a damaged plan is read or refused, and never causes a panic" (position: u8, new_byte: u8) {
   var text = copy "places 4\nmotifs a b c\nmirror a b\napart a c\nreflections same # note".bytes
   text[Int(position) % text.size] = new_byte
