@@ -26,6 +26,7 @@
 5. Every design has one number, from 1 to the count, and no two share one.
 6. A card is recorded before it's printed, and a recorded card is never lost.
 7. No command succeeds on a ledger that has a name which the plan neither lists nor retires.
+8. A comment mark never becomes part of a name, and never cuts one short.
 
 ## Other rules
 

@@ -100,11 +100,15 @@ fn decode_ledger(file: cli.File, saved: [u8]) -> Ledger {
 }
 
 fn unknown_motif(unknown: UnknownMotif) -> Failure {
-  :bad_input(
-    "card {unknown.card_number} has '{unknown.name}', which isn't in the plan. If it's mistyped, "
-      + "correct it in the ledger. If you renamed it, rename it in the ledger too. If it's gone, "
-      + "add 'retired {unknown.name}' to the plan, and keep any 'mirror' line that it had"
-  )
+  advice = if plan.has_comment_mark(unknown.name) {
+    "No plan can list or retire a name with a comment mark, so change it in the ledger"
+  } else {
+    "If it's mistyped, correct it in the ledger. If you renamed it, rename it in the ledger too. "
+      + "If it's gone, add 'retired {unknown.name}' to the plan, and keep any 'mirror' line that "
+      + "it had"
+  }
+
+  :bad_input("card {unknown.card_number} has '{unknown.name}', which isn't in the plan. {advice}")
 }
 
 // Runs that share a ledger take turns here, so each one sees every card that came before.

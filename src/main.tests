@@ -424,6 +424,20 @@ test "a Chinese keyboard's mark starts a comment too" with scenarios {
   })
 }
 
+test "a ledger and a ring have no comments" with scenarios {
+  with_tool(() => {
+    name = each("#", "＃", "left#1")
+    write_ledger([["lotus", "left", "lotus", "left", name]])
+    expect run_command("issue plan ledger") == failed(
+      2,
+      "card 1 has '{name}', which isn't in the plan. "
+        + "No plan can list or retire a name with a comment mark, so change it in the ledger",
+    )
+    expect run_command("identify plan lotus left lotus '{name}'")
+      == failed(2, "'{name}' isn't a motif in the plan")
+  })
+}
+
 test "a reader that goes away ends the tool with 141" with scenarios {
   with_tool(() => {
     process = start_command("count plan")

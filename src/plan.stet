@@ -230,7 +230,7 @@ fn read_lines(text: Str) -> List<Line> {
   lines
 }
 
-fn words_before_comment(_number: Int, line: Str) -> List<Text> {
+fn words_before_comment(number: Int, line: Str) -> List<Text> {
   claim if succeeds {
     every word in result { is_name(word) }
   }
@@ -246,8 +246,21 @@ fn words_before_comment(_number: Int, line: Str) -> List<Text> {
     }
   }
 
-  split_words(line.cut('#').0)
+  var words = split_words(line)
+  if words.find_where(word => starts_comment(word)) is some(at) { words.truncate(at) }
+  if words.first_where(word => has_comment_mark(word)) is some(word) {
+    fail PlanError {
+      line_number: number,
+      message: "'{word}' has a comment mark in it. To start a comment, put a space before the mark",
+    }
+  }
+
+  words
 }
+
+fn starts_comment(word: Str) -> Bool { word.starts_with("#") or word.starts_with("＃") }
+
+pub fn has_comment_mark(word: Str) -> Bool { word.contains("#") or word.contains("＃") }
 
 fn lines_with(lines: [Line], keyword: Keyword) -> List<Line> {
   lines.filter(line => line.keyword == keyword)
