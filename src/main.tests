@@ -384,6 +384,38 @@ test "identify finds the card that a ring came from" with scenarios {
   })
 }
 
+test "identify finds the card of a ring that breaks a later rule" with scenarios {
+  with_tool(() => {
+    write_file("plan", "places 3\nmotifs lotus wave\napart lotus lotus\n")
+    write_file("ledger", `{"cards": ["lotus lotus wave"]}`)
+    result = run_command("identify plan --ledger ledger wave lotus lotus")
+    expect result.stdout == """
+      Standard form: lotus lotus wave
+      That's your ring from place 2, read clockwise.
+      The pattern doesn't repeat.
+      Issued as card 1.
+
+      """
+    expect result.exit_code == 1 and result.stderr.contains("breaks a neighbor rule")
+    expect run_command("identify plan --ledger missing.json wave lotus lotus")
+      == failed(2, "missing.json: no such file or folder")
+  })
+}
+
+test "identify passes over cards of another size, if their names are known" with scenarios {
+  with_tool(() => {
+    write_file("plan", "places 3\nmotifs lotus wave\nretired crane\n")
+    write_file("ledger", `{"cards": ["lotus wave wave wave", "crane wave", "wave wave lotus"]}`)
+    expect run_command("identify plan --ledger ledger wave lotus wave") == printed("""
+      Standard form: lotus wave wave
+      That's your ring from place 2, read clockwise.
+      The pattern doesn't repeat.
+      Design 3 of 4
+      Issued as card 3.
+      """)
+  })
+}
+
 test "identify says what's wrong with a ring" with scenarios {
   with_tool(() => {
     clashing = run_command("identify plan lotus left right lotus")
