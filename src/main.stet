@@ -231,6 +231,11 @@ fn identify(plan: Plan, ring: Ring, options: IdentifyOptions) {
     last read_ledger returned ledger and are_known(plan, ledger.cards)
   }
 
+  // Even when the answer is no, it reports the cards that it found.
+  claim if (succeeds or fails Failure.refused(_)) and options.ledger is not none {
+    last find_cards returned found and report.issued_as(found) returned _
+  }
+
   // A bad ledger stops the command before anything is printed.
   numbers = if options.ledger is some(file) { find_cards(plan, file, ring) } else { none }
   print(report.standard_form(plan, ring))

@@ -416,6 +416,51 @@ test "identify passes over cards of another size, if their names are known" with
   })
 }
 
+test "identify names the cards that look like a ring, whatever the neighbor rules" (seed: Int)
+    with scenarios {
+  with_tool(() => {
+    var rng = random.new(seed)
+    names = stamps[..4]
+    bowl = model.drawn_bowl(2 + rng.below(2), 1 + rng.below(4), edit rng)
+    every_stamp = with_retired(bowl, names.size, edit rng)
+    ring = List.filled_by(bowl.places, _ => Size(rng.below(bowl.motif_count())))
+
+    var cards = List.filled_by(6, _ => List.filled_by(bowl.places, _ => Size(rng.below(4))))
+    views = model.views(every_stamp, ring)
+    for _ in 0..rng.below(3) { cards.push(views[rng.below(views.size)]) }
+    rng.shuffle(edit cards)
+    write_ledger(cards.map(card => card.map(motif => names[motif])))
+
+    var found = List<Text>()
+    for index, card in cards {
+      taken = model.views(every_stamp, card)
+      if model.views(bowl, ring).any(view => taken.has(view)) { found.push("card {index + 1}") }
+    }
+
+    answer: Text = if found.is_empty() { "Not issued." } else { "Issued as {found.join(" and ")}." }
+
+    // The ring breaks the last of these rules, where it closes.
+    for apart in [Set<(Size, Size)>(), bowl.apart, Set.of([(ring[ring.size - 1], ring[0])])] {
+      write_file("plan", plan_text(Bowl { ..every_stamp, apart }, names, bowl.motif_count()))
+      command = "identify plan {ring.map(motif => names[motif]).join(" ")}"
+      alone = run_command(command)
+      expect alone.exit_code == if model.is_allowed(Bowl { ..bowl, apart }, ring) { 0 } else { 1 }
+      expect run_command("{command} --ledger ledger")
+        == CommandResult { ..alone, stdout: "{alone.stdout}{answer}\n" }
+    }
+  })
+}
+
+test "identify prints nothing if the ledger is missing or bad, whatever the ring" with scenarios {
+  with_tool(() => {
+    write_file("damaged", `{"cards":["lotus`)
+    write_file("mistyped", `{"cards":["lotusleft"]}`)
+    ring = each("lotus left lotus left", "lotus lotus lotus lotus")
+    result = run_command("identify plan {ring} --ledger {each("missing", "damaged", "mistyped")}")
+    expect result.exit_code == 2 and result.stdout == ""
+  })
+}
+
 test "identify says what's wrong with a ring" with scenarios {
   with_tool(() => {
     clashing = run_command("identify plan lotus left right lotus")
