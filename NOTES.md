@@ -27,6 +27,7 @@
 6. A card is recorded before it's printed, and a recorded card is never lost.
 7. No command succeeds on a ledger that has a name which the plan neither lists nor retires.
 8. A comment mark never becomes part of a name, and never cuts one short.
+9. Adding or removing an `apart` line never changes which cards `identify` names for a ring.
 
 ## Other rules
 
@@ -39,6 +40,5 @@
 - In counting and comparing today's designs, a motif whose partner is retired has no partner.
 - A card that no longer fits the plan can't be reprinted.
 - A crash after saving leaves cards recorded but not printed. They count as used.
-- `identify` gives the standard form of a ring that breaks a neighbor rule, but no number or card.
 - `list` shows 50 designs unless `--limit` says otherwise.
 - Commas separate names as spaces do, in a plan and in a ring.

@@ -239,13 +239,14 @@ fn identify(plan: Plan, ring: Ring, options: IdentifyOptions) {
   // A bad ledger stops the command before anything is printed.
   numbers = if options.ledger is some(file) { find_cards(plan, file, ring) } else { none }
   print(report.standard_form(plan, ring))
-  if plan.bowl.first_clash(ring) is some(place) {
-    fail Failure.refused(report.clash(plan, ring, place))
+  clash = plan.bowl.first_clash(ring)
+  if clash is none {
+    catalog = Catalog(plan.bowl)
+    print("Design {catalog.number_of(ring)} of {catalog.total}\n")
   }
 
-  catalog = Catalog(plan.bowl)
-  print("Design {catalog.number_of(ring)} of {catalog.total}\n")
   if numbers is some(found) { print(report.issued_as(found)) }
+  if clash is some(place) { fail Failure.refused(report.clash(plan, ring, place)) }
 }
 
 fn run(command: Command) {
