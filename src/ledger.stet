@@ -4,7 +4,7 @@ import json { Json }
 import random { Rng }
 import ./picking
 import ./plan { Plan, spelling_has_no_retired_name, spelling_is_unique }
-import ./rings { Motif, Ring }
+import ./rings { Motif, Ring, forms_identify_designs }
 import ./words { has_words, split_words }
 
 // Each card is its motifs' names, with spaces between. Card 1 is the first.
@@ -182,6 +182,10 @@ fn read_card(plan: Plan, number: Int, text: Str) -> Ring? {
 }
 
 fn read_reflection(plan: Plan, text: Str) -> Ring? {
+  claim if result is some(ring) {
+    ring.size == plan.bowl.places and is_retired_reflection(plan, text, ring)
+  }
+
   claim every ring: Ring {
     if ring.size == plan.bowl.places and is_retired_reflection(plan, text, ring) { result == ring }
   }
@@ -217,6 +221,10 @@ pub fn Ledger.taken_for(self, plan: Plan) -> List<Card> {
   claim succeeds == are_known(plan, @cards)
   claim if succeeds { are_understood(plan, @cards) }
   claim if succeeds {
+    every card in result { @has_card(plan, card) or @has_retired_reflection(plan, card) }
+  }
+
+  claim if succeeds {
     every card: Card {
       if @has_card(plan, card) or @has_retired_reflection(plan, card) { result.has(card) }
     }
@@ -230,6 +238,42 @@ pub fn Ledger.taken_for(self, plan: Plan) -> List<Card> {
   }
 
   taken
+}
+
+// Returns the numbers of the cards that took this ring's design. Neighbor rules play no part.
+pub fn Ledger.cards_like(self, plan: Plan, ring: Ring) -> List<Int> {
+  claim succeeds == are_known(plan, @cards)
+  claim if succeeds {
+    every number: Int {
+      result.has(number) == any card: Card {
+        card.number == number
+          and (@has_card(plan, card) or @has_retired_reflection(plan, card))
+          and plan.bowl.symmetry.is_same_design(card.ring, ring)
+      }
+    }
+  }
+
+  symmetry = plan.bowl.symmetry
+  form = symmetry.standard_form(ring)
+  taken = @taken_for(plan)
+  var numbers = List<Int>()
+  for at, card in taken {
+    invariant every number in numbers {
+      any seen in taken[..at] {
+        seen.number == number and symmetry.is_same_design(seen.ring, ring)
+      }
+    }
+
+    invariant every seen in taken[..at] {
+      if symmetry.is_same_design(seen.ring, ring) { numbers.has(seen.number) }
+    }
+
+    card_form = symmetry.standard_form(card.ring)
+    proof forms_identify_designs(symmetry, card.ring, ring, card_form, form)
+    if card_form == form { numbers.push(card.number) }
+  }
+
+  numbers.sorted()
 }
 
 // Records new cards with unused designs, and returns them.

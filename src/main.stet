@@ -218,12 +218,8 @@ fn read_ring(plan: Plan, words: [Text]) -> Ring {
 }
 
 fn find_cards(plan: Plan, file: cli.File, ring: Ring) -> List<Int> {
-  symmetry = plan.bowl.symmetry
-  form = symmetry.standard_form(ring)
   ledger = read_ledger(file)
-  taken = ledger.taken_for(plan) catch e { fail unknown_motif(e) }
-  matches = taken.filter(card => symmetry.standard_form(card.ring) == form)
-  matches.map(card => card.number).sorted()
+  ledger.cards_like(plan, ring) catch e { fail unknown_motif(e) }
 }
 
 fn identify(plan: Plan, ring: Ring, options: IdentifyOptions) {
