@@ -74,6 +74,17 @@ test "list numbers the standard forms" with scenarios {
   })
 }
 
+test "list starts from a number with commas" with scenarios {
+  with_tool(() => {
+    write_file("plan", "places 6\nmotifs lotus wave cloud bat peony\n")
+    result = run_command("list plan --from 1,000 --limit 2")
+    expect result.exit_code == 0
+    expect result.stdout
+      == "1000\tlotus cloud wave lotus peony bat\n1001\tlotus cloud wave lotus peony peony\n"
+    expect run_command("list plan --from 001000 --limit 2") == result
+  })
+}
+
 fn recorded() -> List<Text> {
   Ledger.decode(read_file("ledger") else panic("there's no ledger")).cards
 }
