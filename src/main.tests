@@ -85,6 +85,38 @@ test "list starts from a number with commas" with scenarios {
   })
 }
 
+test "the total that count prints is the last number that list takes" with scenarios {
+  with_tool(() => {
+    write_file("plan", "places {each(3, 4, 5, 6, 7, 22)}\nmotifs {stamps.join(" ")}")
+    counts = run_command("count plan").stdout
+    total = counts.words().last() else panic("the total comes last")
+    result = run_command("list plan --from {total}")
+    expect result.exit_code == 0 and result.stdout.lines().size == 1
+    expect result.stdout.starts_with("{total.replace(",", "")}\tcrane crane")
+  })
+}
+
+test "list reads a number of any size, with or without commas" with scenarios {
+  with_tool(() => {
+    (first, groups) = (each("5", "50", "500"), each(0, 1, 2, 7, 2000))
+    expect run_command("list plan --from {first}{each(",012", "012").repeat(groups)}")
+      == failed(1, "there's no design {first}{"012".repeat(groups)}, since the plan has 4 designs")
+  })
+}
+
+test "list refuses commas that count wouldn't print" with scenarios {
+  with_tool(() => {
+    for number in [
+      "1,00", "1000,000", "1,000000", "1,0000", "10,00", "1,00,000", "1,,000", ",100", "100,", ",",
+      "0,001", "01,000", "1，000", "1、000", "+1,000", "-1,000", "1,000.0", "1, 000", "",
+    ] {
+      result = run_command("list plan '--from={number}'")
+      expect result.exit_code == 2 and result.stdout == ""
+      expect result.stderr.starts_with("bowl: --from must be a whole number")
+    }
+  })
+}
+
 fn recorded() -> List<Text> {
   Ledger.decode(read_file("ledger") else panic("there's no ledger")).cards
 }
