@@ -24,7 +24,7 @@ type Command =
   | identify(plan: cli.File, motifs: Words, IdentifyOptions)
 
 data ListOptions {
-  from: Nat?,            // start at this design, instead of the first
+  from: DesignNumber?,   // start at this design, instead of the first
   limit: Positive = 50,  // list at most this many
 }
 
@@ -41,6 +41,21 @@ data IdentifyOptions {
 type CardNumbers = List<Positive> where it.size > 0
 type Words = List<Text> where it.size > 0
 type Positive = Int where it >= 1
+
+// Either plain digits, or a number just as `count` prints it.
+data DesignNumber { value: Nat }
+
+DesignNumber is Shown, FromText {
+  misfit = "must be a whole number, 0 or more, such as 1000 or 1,000"
+
+  fn text(self) -> Text { @value.decimal() }
+
+  fn read(text: Str) -> DesignNumber? {
+    value = try Nat.parse_decimal(text.replace(",", ""), max_digits: system.no_limit)
+    if text.has(',') and text != report.with_commas(value) { return none }
+    DesignNumber { value }
+  }
+}
 
 Command is cli.Cli
 ListOptions is cli.Cli { from as "--from NUMBER", limit as "--limit N" }
@@ -77,13 +92,13 @@ fn count(plan: Plan) { print(report.counts(plan, Census(plan.bowl))) }
 
 fn list(plan: Plan, options: ListOptions) {
   catalog = Catalog(plan.bowl)
-  if options.from is some(number) and not catalog.has_number(number) {
+  if options.from?.value is some(number) and not catalog.has_number(number) {
     fail Failure.refused(
       "there's no design {number}, since the plan has {report.designs(catalog.total)}"
     )
   }
 
-  first = options.from else Nat.from_u64(1)
+  first = options.from?.value else Nat.from_u64(1)
   last = first.add(Nat.from_u64(u64(options.limit - 1)))
   catalog.each_design(first, last, (number, ring) => print(report.list_line(plan, number, ring)))
   if last.compare(catalog.total) < 0 {
