@@ -2,18 +2,8 @@
 
 ## Open questions about the spec
 
-- **Does a neighbor rule cover its mirror image?** If reflections count as the same design and
-  `fish-left` may not touch `wave`, a design could be allowed one way round and forbidden the other.
-  Here the rule then also keeps `fish-right` from `wave`, and `count` says so. If reflections count
-  as different, rules apply only as written.
-- **What is the mirror image of a motif with no partner?** Here it's the motif itself. For a lopsided
-  stamp with no partner, that can treat two different rings as one design, but never one as two.
-- **Does a ring of one place touch itself?** Here it does, where the ring closes.
-- **What makes a design "used"?** Here, only being issued as a card. Identifying a ring that a
-  visitor made up doesn't use it.
-- **Should the ledger remember mirror partners?** Here it doesn't, so changing or deleting a `mirror`
-  line frees the reflections of old cards. If each card recorded its mirror image they'd stay used,
-  but the ledger's format would change, and a mistaken `mirror` line would count for good.
+- **Should other numbers take commas?** Here only `list --from` does, so `--limit 1,000` and
+  `--cards 1,000` exit with 2. They could be read in the same way.
 
 ## Rules that must always hold
 
@@ -31,14 +21,23 @@
 
 ## Other rules
 
+- With `reflections same`, a neighbor rule covers its mirror image, and `count` says so. Otherwise
+  rules apply only as written.
+- A motif with no partner is its own mirror image.
+- A ring of one place touches itself.
+- Only a card uses up a design.
+- The ledger doesn't record partners. Today's `mirror` lines decide, as does today's `reflections`
+  line.
+- There's no limit on size.
+- A copied or hard-linked ledger becomes a separate one.
 - `issue` gives all the cards that were asked for, or none.
 - A missing ledger is an error without `--new`, and a damaged one is never overwritten.
 - `--new` keeps a ledger that already exists.
-- Old cards are compared under today's mirror partners and today's `reflections` line.
 - A card with a retired motif stays in the ledger. With `reflections same`, it uses up its mirror
   image, if today's motifs can stamp that. Otherwise it uses up nothing.
 - In counting and comparing today's designs, a motif whose partner is retired has no partner.
 - A card that no longer fits the plan can't be reprinted.
 - A crash after saving leaves cards recorded but not printed. They count as used.
 - `list` shows 50 designs unless `--limit` says otherwise.
+- `--from` allows leading zeros only in a number without commas, so `0,001` is refused.
 - Commas separate names as spaces do, in a plan and in a ring.
