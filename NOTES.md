@@ -2,8 +2,9 @@
 
 ## Open questions about the spec
 
-- **Should other numbers take commas?** Here only `list --from` does, so `--limit 1,000` and
-  `--cards 1,000` exit with 2. They could be read in the same way.
+- **Is a motif whose partner is retired its own mirror image?** It is in `count`'s table of repeats,
+  so `--mirror`, the unused designs and the mirror line go by that too. With `fish-left` retired, a
+  ring of `fish-right` is then said to have a mirror line, though a real mirror would turn the fish.
 
 ## Rules that must always hold
 
@@ -18,6 +19,10 @@
 7. No command succeeds on a ledger that has a name which the plan neither lists nor retires.
 8. A comment mark never becomes part of a name, and never cuts one short.
 9. Adding or removing an `apart` line never changes which cards `identify` names for a ring.
+10. Every card has the symmetry that was asked for.
+11. The unused designs that `count` shows for a group are exactly as many as `issue` will give from
+    it.
+12. Choosing by symmetry never changes a design's number.
 
 ## Other rules
 
@@ -40,4 +45,10 @@
 - A crash after saving leaves cards recorded but not printed. They count as used.
 - `list` shows 50 designs unless `--limit` says otherwise.
 - `--from` allows leading zeros only in a number without commas, so `0,001` is refused.
+- `--limit` and `--cards` take plain digits, with no commas.
+- `--repeats` takes digits with single ASCII commas between, and no spaces. Leading zeros are
+  allowed, and so is a row that has no designs.
+- A `--from` that's no design's number exits with 1, with or without `--repeats` or `--mirror`.
+- The note about more designs gives the last number listed and the plan's whole count, whatever was
+  chosen.
 - Commas separate names as spaces do, in a plan and in a ring.
