@@ -16,12 +16,9 @@ pub fn draw(plan: Plan, catalog: Catalog, card: Card) -> Text {
     "    of {catalog.total}",
     "",
   ]
-  instructions: List<Text> = [
-    "",
-    "Stamp clockwise, as seen from above.",
-    report.repetition(card.ring),
-  ]
-  framed(heading + rim(plan.names_of(card.ring)) + instructions)
+  instructions: List<Text> = ["", "Stamp clockwise, as seen from above."]
+  symmetry = report.symmetry_lines(plan, card.ring)
+  framed(heading + rim(plan.names_of(card.ring)) + instructions + symmetry)
 }
 
 // Draws the places' numbers in a ring, with 1 at the top, and each motif's name outside its number.

@@ -233,6 +233,7 @@ test "printed cards are new designs with the right numbers, as the plan is edite
         _ = unused.remove(unused.find(ring) else panic("a card isn't an unused design"))
         expect designs.find(ring).map(index => "{index + 1}") == card.design
         expect card.total == "{designs.size}" and card.repetition == repetition_of(ring)
+        expect card.mirror_line == model.mirror_line(bowl, ring)
         given.push(card.names)
       }
     }
@@ -275,6 +276,7 @@ test "a card for a real bowl has the reference's number, and is identified from 
     expect ring.size == bowl.places and model.is_allowed(bowl, ring)
     expect card.design == "{reference.design_number(bowl, ring)}" and card.total == "{total}"
     expect card.repetition == repetition_of(ring)
+    expect card.mirror_line == model.mirror_line(bowl, ring)
 
     view = rng.choice(model.views(bowl, ring)) else panic("a ring has a view")
     found =
@@ -417,6 +419,44 @@ test "identify gives the standard form, however the ring is turned" with scenari
   })
 }
 
+test "identify gives the mirror line by the places as they were typed" with scenarios {
+  with_tool(() => {
+    write_file(
+      "plan",
+      "places 6\nmotifs lotus wave fish-left fish-right\nmirror fish-left fish-right",
+    )
+    expect run_command("identify plan wave fish-left fish-right wave lotus lotus") == printed("""
+      Standard form: lotus lotus wave fish-left fish-right wave
+      That's your ring from place 5, read clockwise.
+      The pattern doesn't repeat.
+      Mirror line: between places 2 and 3.
+      Design 83 of 700
+      """)
+  })
+}
+
+test "identify and reprint give the first mirror line, however a ring is turned" (
+  sketch: model.Sketch,
+  seed: Int,
+) with scenarios {
+  with_tool(() => {
+    var rng = random.new(seed)
+    bowl = sketch.bowl()
+    write_file("plan", plan_text(bowl, stamps, bowl.motif_count()))
+    without_rules = model.designs(Bowl { ..bowl, apart: Set() })
+    design = rng.choice(without_rules.filter(ring => model.is_own_mirror_image(bowl, ring)))
+    for ring in model.turns(design else return) {
+      names = ring.map(motif => stamps[motif])
+      line = model.mirror_line(bowl, ring) else panic("it's its own mirror image")
+      expect run_command("identify plan {names.join(" ")}").stdout.lines()[3] == line
+      if not model.is_allowed(bowl, ring) { continue }
+
+      write_ledger([names])
+      expect read_cards(run_command("reprint plan ledger 1").stdout)[0].mirror_line == line
+    }
+  })
+}
+
 test "identify finds the card that a ring came from" with scenarios {
   with_tool(() => {
     write_file("ledger", `{"cards":["lotus lotus", "lotus left lotus left"]}`)
@@ -436,6 +476,7 @@ test "identify finds the card of a ring that breaks a later rule" with scenarios
       Standard form: lotus lotus wave
       That's your ring from place 2, read clockwise.
       The pattern doesn't repeat.
+      Mirror line: through place 1.
       Issued as card 1.
 
       """
@@ -453,6 +494,7 @@ test "identify passes over cards of another size, if their names are known" with
       Standard form: lotus wave wave
       That's your ring from place 2, read clockwise.
       The pattern doesn't repeat.
+      Mirror line: through place 2.
       Design 3 of 4
       Issued as card 3.
       """)

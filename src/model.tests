@@ -107,3 +107,21 @@ pub fn plain_bowl(motif_count: Size, places: Size, has_reflections: Bool) -> Bow
 
 // A ring that repeats r times is unchanged by exactly r turns.
 pub fn repeats(ring: Ring) -> Int { turns(ring).count(turned => turned == ring) }
+
+pub fn is_own_mirror_image(bowl: Bowl, ring: Ring) -> Bool {
+  turns(ring).has(in_mirror(bowl, ring))
+}
+
+// Walks right round the rim, and holds a mirror to each place and then to the gap after it.
+pub fn mirror_line(bowl: Bowl, ring: Ring) -> Text? {
+  from = turns(ring)
+  for at in 0..ring.size {
+    (next, closed) = ((at + 1) % ring.size, from[at] + [ring[at]])
+    if in_mirror(bowl, closed) == closed { return "Mirror line: through place {at + 1}." }
+    if in_mirror(bowl, from[next]) == from[next] {
+      return "Mirror line: between places {at + 1} and {next + 1}."
+    }
+  }
+
+  none
+}

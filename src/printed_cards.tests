@@ -6,6 +6,7 @@ pub data PrintedCard {
   total: Text,
   names: List<Text>,  // Clockwise from the top.
   repetition: Text,
+  mirror_line: Text?,
 }
 
 pub fn read_cards(output: Str) -> List<PrintedCard> {
@@ -19,7 +20,7 @@ fn read_card(card: Str) -> PrintedCard {
     rows.split_where(row => row.is_empty()) else panic("a card has three parts")
   [["Card", number], ["Design", design], ["of", total]] =
     heading else panic("a heading has three numbers")
-  expect instructions.size == 2
+  expect instructions.size is 2 | 3
   expect instructions[0].join(" ") == "Stamp clockwise, as seen from above."
 
   PrintedCard {
@@ -28,6 +29,7 @@ fn read_card(card: Str) -> PrintedCard {
     total,
     names: read_rim(rim),
     repetition: instructions[1].join(" "),
+    mirror_line: instructions.get(2).map(words => words.join(" ")),
   }
 }
 

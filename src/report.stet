@@ -12,10 +12,22 @@ pub fn designs(count: Nat) -> Text {
   if count == Nat.from_u64(1) { "1 design" } else { "{with_commas(count)} designs" }
 }
 
-pub fn repetition(ring: Ring) -> Text {
+// The lines that say how a ring repeats, and where its mirror line is if it has one.
+pub fn symmetry_lines(plan: Plan, ring: Ring) -> List<Text> {
+  crossing = plan.bowl.symmetry.mirror_line(ring) else return [repetition(ring)]
+  [repetition(ring), mirror_line(crossing)]
+}
+
+fn repetition(ring: Ring) -> Text {
   unit = rings.unit_size(ring)
   if unit == ring.size { return "The pattern doesn't repeat." }
   "A unit of {unit.with_noun("motif", "motifs")} goes round {ring.size / unit} times."
+}
+
+fn mirror_line(crossing: Size) -> Text {
+  place = crossing / 2 + 1
+  if crossing % 2 == 0 { return "Mirror line: through place {place}." }
+  "Mirror line: between places {place} and {place + 1}."
 }
 
 pub fn standard_form(plan: Plan, ring: Ring) -> Text {
@@ -25,7 +37,7 @@ pub fn standard_form(plan: Plan, ring: Ring) -> Text {
   """
     Standard form: {plan.spell(form)}
     That's your ring from place {reading.start + 1}, read {direction}.
-    {repetition(form)}
+    {symmetry_lines(plan, ring).join("\n")}
 
     """
 }

@@ -102,6 +102,28 @@ pub fn unit_size(ring: [Motif]) -> Size {
   ring.size
 }
 
+// Returns where a mirror line first crosses the rim, or none if the ring isn't its own mirror
+// image. It counts half places clockwise, so 0 is the first place, and 1 is the gap after it. A
+// line crosses on opposite sides, so the first crossing is less than halfway round.
+pub fn Symmetry.mirror_line(self, ring: [Motif]) -> Size? {
+  for crossing in 0..ring.size {
+    if @has_mirror_line_at(ring, crossing) { return crossing }
+  }
+
+  none
+}
+
+fn Symmetry.has_mirror_line_at(self, ring: [Motif], crossing: Size) -> Bool {
+  require crossing < ring.size
+
+  for place, motif in ring {
+    facing = if place <= crossing { crossing - place } else { crossing - place + ring.size }
+    if ring[facing] != @mirror(motif) { return false }
+  }
+
+  true
+}
+
 // Two rings have the same standard form exactly when they're the same design.
 pub proof fn forms_identify_designs(
   symmetry: Symmetry,

@@ -1,3 +1,5 @@
+import ./model { Sketch }
+
 // Motifs 0 and 1 are mirror partners, and 2 is its own mirror image.
 fn fish_and_lotus(has_reflections: Bool) -> Symmetry {
   Symmetry { partners: [1, 0, 2], has_reflections }
@@ -42,5 +44,12 @@ test "following the reading spells the standard form" (
     } else {
       expect ring[(reading.start + step) % ring.size] == motif
     }
+  }
+}
+
+test "just the rings that are their own mirror image have a mirror line" (sketch: Sketch) {
+  bowl = sketch.bowl()
+  for ring in model.designs(bowl) {
+    expect (bowl.symmetry.mirror_line(ring) is not none) == model.is_own_mirror_image(bowl, ring)
   }
 }
