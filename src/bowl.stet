@@ -13,6 +13,10 @@ pub data Bowl {
 
 pub fn Bowl.motif_count(self) -> Size { @symmetry.partners.size }
 
+pub fn Bowl.with_reflections(self) -> Bowl {
+  Bowl { ..self, symmetry: Symmetry { ..@symmetry, has_reflections: true } }
+}
+
 pub fn Bowl.is_written_apart(self, a: Motif, b: Motif) -> Bool {
   @apart.has((a, b)) or @apart.has((b, a))
 }

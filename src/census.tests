@@ -51,3 +51,27 @@ test "six places and two motifs" {
   groups = Census(plain_bowl(2, 6, true)).groups
   expect groups.map(group => "{group.repeats}: {group.designs}") == ["1: 8", "2: 2", "3: 1", "6: 2"]
 }
+
+test "a choice's count matches sorting the designs by hand" (sketch: Sketch, seed: Int) {
+  var rng = random.new(seed)
+  bowl = sketch.bowl()
+  designs = model.designs(bowl)
+  for _ in 0..6 {
+    choice = model.drawn_choice(bowl, edit rng)
+    expect "{count_matching(bowl, choice)}"
+      == "{designs.count(ring => model.matches(bowl, choice, ring))}"
+  }
+}
+
+test "a choice's count matches the reference on real bowls" (seed: Int) {
+  var rng = random.new(seed)
+  bowl = model.real_bowl(edit rng)
+  times = rng.choice(model.rows(bowl)) else panic("a bowl has a row")
+  repeats = model.rows(bowl).filter(row => row % times == 0)
+  unit = Bowl { ..bowl, places: bowl.places / times }
+  (all, mirrored) =
+    (reference.design_count(unit), reference.mirrored_count(unit.with_reflections()))
+  expect "{count_matching(bowl, Choice { repeats })}" == "{all}"
+  expect "{count_matching(bowl, Choice { repeats, is_mirrored: true })}" == "{mirrored}"
+  expect "{count_matching(bowl, Choice { repeats, is_mirrored: false })}" == "{all - mirrored}"
+}

@@ -1,6 +1,7 @@
 // A slow model, written from the spec's words. It tries every ring, and calls none of the code.
 import random { Rng }
-import ./bowl { Bowl }
+import ./bowl { Bowl, Places }
+import ./choice { Choice }
 import ./rings { Ring, Symmetry }
 
 type SmallMotif = Int where 0 <= it <= 3
@@ -124,4 +125,24 @@ pub fn mirror_line(bowl: Bowl, ring: Ring) -> Text? {
   }
 
   none
+}
+
+pub fn matches(bowl: Bowl, choice: Choice, ring: Ring) -> Bool {
+  if choice.repeats is some(chosen) and not chosen.has(repeats(ring)) { return false }
+  choice.is_mirrored is none or choice.is_mirrored == is_own_mirror_image(bowl, ring)
+}
+
+// The numbers of times that a unit can go round.
+pub fn rows(bowl: Bowl) -> List<Places> {
+  List.filled_by(bowl.places, at => Places(at + 1)).filter(times => bowl.places % times == 0)
+}
+
+// Either part may be left out, and the rows may be out of order or given twice.
+pub fn drawn_choice(bowl: Bowl, edit rng: Rng) -> Choice {
+  allowed = rows(bowl)
+  chosen = List.filled_by(rng.below(4), _ => allowed[rng.below(allowed.size)])
+  Choice {
+    repeats: if chosen.is_empty() { none } else { chosen },
+    is_mirrored: if rng.below(3) == 0 { none } else { rng.below(2) == 0 },
+  }
 }

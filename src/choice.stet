@@ -1,0 +1,23 @@
+// Choosing designs by their symmetry.
+import ./bowl { Places }
+import ./rings { Motif, Symmetry }
+
+// A design has to match both parts. A part that's none matches every design.
+pub data Choice {
+  repeats: List<Places>? = none,  // Its shortest unit goes round one of these numbers of times.
+  is_mirrored: Bool? = none,      // Whether it's its own mirror image.
+}
+
+pub fn Choice.is_everything(self) -> Bool { @repeats is none and @is_mirrored is none }
+
+pub fn Choice.has_row(self, repeats: Places) -> Bool {
+  if @repeats is some(rows) { rows.has(repeats) } else { true }
+}
+
+pub fn Choice.matches(self, symmetry: Symmetry, ring: [Motif]) -> Bool {
+  require ring.size > 0
+
+  if @repeats is some(rows) and not rows.has(ring.size / rings.unit_size(ring)) { return false }
+  is_mirrored = @is_mirrored else return true
+  is_mirrored == (symmetry.mirror_line(ring) is not none)
+}
