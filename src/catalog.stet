@@ -1,25 +1,32 @@
 // Numbers a bowl's designs from 1, in the dictionary order of their standard forms.
 import big { Nat }
 import ./bowl { Bowl }
-import ./burnside
-import ./ring_graph { RingGraph }
+import ./census { count_matching }
+import ./choice { Choice }
 import ./rings { Motif, Ring }
 
-pub type Catalog { bowl: Bowl, pub readonly total: Nat }
+// A catalog of just some designs numbers them among themselves, which finds them quickly however
+// rare they are. Only a whole catalog's numbers are ever shown.
+pub type Catalog { bowl: Bowl, choice: Choice, pub readonly total: Nat }
 
-pub fn Catalog.new(bowl: Bowl) -> Catalog { Catalog { bowl, total: count(bowl, RingGraph(bowl)) } }
-
-fn count(bowl: Bowl, graph: RingGraph) -> Nat { burnside.average(burnside.terms(bowl, graph)) }
+pub fn Catalog.new(bowl: Bowl, choice: Choice = Choice {}) -> Catalog {
+  Catalog { bowl, choice, total: count_matching(bowl, choice) }
+}
 
 // The floor has to be a Lyndon word.
 fn Catalog.count_before(self, floor: [Motif]) -> Nat {
-  @total.checked_sub(count(@bowl, RingGraph(@bowl, floor))) else panic("a floor added designs")
+  @total.checked_sub(count_matching(@bowl, @choice, floor)) else panic("a floor added designs")
 }
 
 // Returns the number of the design that this ring shows, however it's turned.
 pub fn Catalog.number_of(self, ring: Ring) -> Nat {
   require @bowl.is_design(ring)
 
+  @first_number_from(ring)
+}
+
+// Returns the number of the first design at or after this ring's, or one past the last.
+fn Catalog.first_number_from(self, ring: Ring) -> Nat {
   // A standard form's shortest unit is a Lyndon word, and no other design starts with it earlier.
   form = @bowl.symmetry.standard_form(ring)
   @count_before(form[..rings.unit_size(form)]).add(Nat.from_u64(1))
@@ -42,12 +49,13 @@ pub fn Catalog.design(self, number: Nat) -> Ring {
 // Visits the designs from number `first` to `last`, in order, as far as there are any. It keeps
 // halving the dictionary, and skips each half that has none of those numbers.
 pub fn Catalog.each_design<E>(self, first: Nat, last: Nat, visit: fn(Nat, Ring) fails E) {
+  span = census.common_unit(@bowl, @choice)
   whole = Section { low: 0, high: @bowl.motif_count(), before: Nat.zero(), through: @total }
   var pending: List<Section> = [whole]
   while pending.pop() is some(section) {
     if not section.has_any_of(first, last) { continue }
-    if section.prefix.size == @bowl.places {
-      visit(section.through, section.prefix)
+    if section.prefix.size == span {
+      visit(section.through, List.filled_by(@bowl.places, at => section.prefix[at % span]))
     } else if section.high - section.low == 1 {
       pending.push(section.extended(@bowl.motif_count()))
     } else {
@@ -57,6 +65,36 @@ pub fn Catalog.each_design<E>(self, first: Nat, last: Nat, visit: fn(Nat, Ring) 
       pending.push(Section { ..section, high: middle, through: split })
     }
   }
+}
+
+// Visits up to `limit` matching designs in order, under this catalog's numbers, starting at or
+// after number `from`. Returns the last number that it visited, if another match follows.
+pub fn Catalog.each_match<E>(
+  self,
+  choice: Choice,
+  from: Nat?,
+  limit: Int,
+  visit: fn(Nat, Ring) fails E,
+) -> Nat? {
+  require limit >= 1
+
+  matching = Catalog(@bowl, choice)
+  has_same_numbers = matching.total == @total
+  first = match from {
+    none => Nat.from_u64(1)
+    some(number) if has_same_numbers => number
+    some(number) => matching.first_number_from(@design(number))
+  }
+
+  last = first.add(Nat.from_u64(u64(limit - 1)))
+  var visited: Nat? = none
+  matching.each_design(first, last, (position, ring) => {
+    number = if has_same_numbers { position } else { @number_of(ring) }
+    visit(number, ring)
+    visited = number
+  })
+
+  if last.compare(matching.total) < 0 { visited } else { none }
 }
 
 // The designs that start with `prefix`, and then a motif from `low` up to but not including `high`.

@@ -1,6 +1,7 @@
 import random { Rng }
 import ./model { Sketch }
 import ./reference
+import ./burnside
 
 test "a design's number is its position among all the designs" (sketch: Sketch, view: u8) {
   bowl = sketch.bowl()
@@ -96,4 +97,46 @@ test "patterned rings get the reference's numbers on real bowls" (seed: Int) {
   for ring in drawn.filter(ring => model.is_allowed(bowl, ring)).first_items(3) {
     expect "{catalog.number_of(ring)}" == "{reference.design_number(bowl, ring)}"
   }
+}
+
+test "the matches from any number keep their numbers" (sketch: Sketch, seed: Int) {
+  var rng = random.new(seed)
+  bowl = sketch.bowl()
+  designs = model.designs(bowl)
+  for _ in 0..6 {
+    (choice, limit) = (model.drawn_choice(bowl, edit rng), 1 + rng.below(12))
+    from = rng.below(designs.size + 1)
+
+    var expected = List<(Nat, Ring)>(), visited = List<(Nat, Ring)>()
+    for index, design in designs {
+      if index + 1 >= from and model.matches(bowl, choice, design) {
+        expected.push((Nat.from_u64(u64(index + 1)), design))
+      }
+    }
+
+    start = if from == 0 { none } else { Nat.from_u64(u64(from)) }
+    stopped_at =
+      Catalog(bowl).each_match(choice, start, limit, (number, ring) => visited.push((number, ring)))
+    expect visited == expected.first_items(limit)
+    expect stopped_at == if expected.size > limit { expected[limit - 1].0 } else { none }
+  }
+}
+
+test "a patterned ring is the first match at its own number on real bowls" (seed: Int) {
+  set_time_limit(120s)
+  var rng = random.new(seed)
+  bowl = model.real_bowl(edit rng)
+  drawn = List.filled_by(40, _ => patterned_ring(bowl, edit rng))
+  ring = drawn.first_where(each_ring => model.is_allowed(bowl, each_ring)) else return
+  from = Nat.parse_decimal("{reference.design_number(bowl, ring)}") else panic("it's a number")
+  choice = Choice {
+    repeats: [model.repeats(ring)],
+    is_mirrored: model.is_own_mirror_image(bowl, ring),
+  }
+
+  var visited = List<(Nat, Ring)>()
+  _ = Catalog(bowl).each_match(choice, from, 1, (number, design) => visited.push((number, design)))
+  expect visited.size == 1
+    and visited[0].0 == from
+    and model.views(bowl, ring).min() == visited[0].1
 }

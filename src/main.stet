@@ -4,9 +4,12 @@ import cli
 import io
 import random
 import system
+import ./bowl { Places }
+import ./burnside
 import ./cards
 import ./catalog { Catalog }
 import ./census { Census }
+import ./choice { Choice }
 import ./ledger { Card, Ledger, UnknownMotif, are_known, is_issue }
 import ./picking { TooFewLeft }
 import ./plan { Plan }
@@ -26,6 +29,8 @@ type Command =
 data ListOptions {
   from: DesignNumber?,   // start at this design, instead of the first
   limit: Positive = 50,  // list at most this many
+  repeats: Text?,        // only designs that go round this many times, such as 3 or 3,4,6
+  mirror: Answer?,       // only designs that are their own mirror image, or only the rest
 }
 
 data IssueOptions {
@@ -38,6 +43,7 @@ data IdentifyOptions {
   ledger: cli.File?,  // also say which card has this design
 }
 
+type Answer = yes | no
 type CardNumbers = List<Positive> where it.size > 0
 type Words = List<Text> where it.size > 0
 type Positive = Int where it >= 1
@@ -58,7 +64,11 @@ DesignNumber is Shown, FromText {
 }
 
 Command is cli.Cli
-ListOptions is cli.Cli { from as "--from NUMBER", limit as "--limit N" }
+
+ListOptions is cli.Cli {
+  from as "--from NUMBER", limit as "--limit N", repeats as "--repeats TIMES", mirror as "--mirror"
+}
+
 IssueOptions is cli.Cli { cards as "-n --cards N", seed as "--seed N" }
 IdentifyOptions is cli.Cli { ledger as "--ledger FILE" }
 
@@ -90,7 +100,27 @@ fn print(text: Str) {
 
 fn count(plan: Plan) { print(report.counts(plan, Census(plan.bowl))) }
 
+fn read_choice(plan: Plan, repeats: Text?, mirror: Answer?) -> Choice {
+  Choice {
+    repeats: if repeats is some(text) { read_rows(plan.bowl.places, text) } else { none },
+    is_mirrored: mirror.map(answer => answer == :yes),
+  }
+}
+
+fn read_rows(places: Places, text: Str) -> List<Places> {
+  rows = burnside.divisors(places)
+  text.split(',').map(digits => {
+    rows.first_where(row => digits.parse_digits(10) == row) else {
+      allowed = rows.map(row => "{row}").join(", ")
+      fail Failure.bad_input(
+        "--repeats takes any of these numbers, joined by commas with no spaces: {allowed}"
+      )
+    }
+  })
+}
+
 fn list(plan: Plan, options: ListOptions) {
+  choice = read_choice(plan, options.repeats, options.mirror)
   catalog = Catalog(plan.bowl)
   if options.from?.value is some(number) and not catalog.has_number(number) {
     fail Failure.refused(
@@ -98,10 +128,11 @@ fn list(plan: Plan, options: ListOptions) {
     )
   }
 
-  first = options.from?.value else Nat.from_u64(1)
-  last = first.add(Nat.from_u64(u64(options.limit - 1)))
-  catalog.each_design(first, last, (number, ring) => print(report.list_line(plan, number, ring)))
-  if last.compare(catalog.total) < 0 {
+  stopped_at = catalog.each_match(choice, options.from?.value, options.limit, (number, ring) => {
+    print(report.list_line(plan, number, ring))
+  })
+
+  if stopped_at is some(last) {
     io.print_error(
       "bowl: that's up to number {last}, of {report.designs(catalog.total)}; see --from and --limit"
     )

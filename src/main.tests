@@ -117,6 +117,104 @@ test "list refuses commas that count wouldn't print" with scenarios {
   })
 }
 
+test "list shows the chosen rows under their usual numbers" with scenarios {
+  with_tool(() => {
+    write_file("plan", "places 6\nmotifs lotus wave\nreflections different\n")
+    expect run_command("list plan --repeats 3,2,3 --from 7 --limit {each(2, 3)}")
+      == printed("10\tlotus wave lotus wave lotus wave\n12\tlotus wave wave lotus wave wave")
+    expect run_command("list plan --repeats 2,3 --from 7 --limit 1") == CommandResult {
+      stdout: "10\tlotus wave lotus wave lotus wave\n",
+      stderr: "bowl: that's up to number 10, of 14 designs; see --from and --limit\n",
+    }
+  })
+}
+
+test "list chooses by mirror image, even if reflections are different" with scenarios {
+  with_tool(() => {
+    write_file(
+      "plan",
+      """
+        places 4
+        motifs lotus fish-left fish-right
+        mirror fish-left fish-right
+        apart fish-left fish-left
+        reflections different
+        """,
+    )
+    mirrored = run_command("list plan --mirror yes")
+    expect mirrored == printed("""
+      1\tlotus lotus lotus lotus
+      4\tlotus lotus fish-left fish-right
+      5\tlotus lotus fish-right fish-left
+      8\tlotus fish-left lotus fish-right
+      15\tfish-left fish-right fish-left fish-right
+      """)
+    expect run_command("list plan --mirror no").stdout.lines()
+      == run_command("list plan").stdout
+        .lines()
+        .filter(line => not mirrored.stdout.lines().has(line))
+  })
+}
+
+const pond_rules = """
+  motifs lotus wave cloud fish-left fish-right
+  mirror fish-left fish-right
+  apart lotus lotus
+  apart cloud fish-left
+  reflections same
+  """
+
+test "list finds a rare group among trillions of designs" with scenarios {
+  with_tool(() => {
+    write_file("plan", "places 24\n{pond_rules}")
+    first = "lotus wave wave fish-left wave fish-right wave wave"
+    second = "lotus wave wave fish-right lotus fish-left wave wave"
+    result = run_command("list plan --repeats 3 --mirror yes --from 5,000,000,000,000 --limit 2")
+    expect result.exit_code == 0
+    expect result.stdout
+      == "5039369320661\t{first} {first} {first}\n5570832672111\t{second} {second} {second}\n"
+  })
+}
+
+test "list prints nothing if nothing matches, but still needs a design's number" with scenarios {
+  with_tool(() => {
+    expect run_command("list plan --repeats 4") == CommandResult {}
+    expect run_command("list plan --repeats 1 --from 4") == CommandResult {}
+    expect run_command("list plan --repeats 4 --from 5")
+      == failed(1, "there's no design 5, since the plan has 4 designs")
+
+    write_file("plan", "places 2\nmotifs lotus\napart lotus lotus")
+    expect run_command("list plan --mirror yes") == CommandResult {}
+  })
+}
+
+test "a choice that isn't the plan's rows, or yes or no, is refused" with scenarios {
+  with_tool(() => {
+    command = "list plan"
+    for rows in [
+      "3", "2,3", "0", "8", "-2", "+2", "2,", ",2", "2,,4", "2, 4", "2，4", "two", "",
+      "99999999999999999999999",
+    ] {
+      expect run_command("{command} '--repeats={rows}'") == failed(
+        2,
+        "--repeats takes any of these numbers, joined by commas with no spaces: 1, 2, 4",
+      )
+    }
+
+    for answer in ["maybe", "Yes", "true", "yes,no", ""] {
+      result = run_command("{command} '--mirror={answer}'")
+      expect result.exit_code == 2 and result.stdout == "" and result.stderr.contains("--mirror")
+    }
+  })
+}
+
+test "only a design's number takes commas" with scenarios {
+  with_tool(() => {
+    expect run_command("list plan --limit 1,000").exit_code == 2
+    expect run_command("issue plan ledger --new --cards 1,000").exit_code == 2
+  })
+}
+
 fn recorded() -> List<Text> {
   Ledger.decode(read_file("ledger") else panic("there's no ledger")).cards
 }
