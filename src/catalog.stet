@@ -7,15 +7,42 @@ import ./rings { Motif, Ring }
 
 // A catalog of just some designs numbers them among themselves, which finds them quickly however
 // rare they are. Only a whole catalog's numbers are ever shown.
-pub type Catalog { bowl: Bowl, choice: Choice, pub readonly total: Nat }
+pub type Catalog {
+  bowl: Bowl,
+  choice: Choice,
+  left_out: List<Ring> = [],  // The standard forms of matching designs that it skips, in order.
+  pub readonly total: Nat,
+}
 
 pub fn Catalog.new(bowl: Bowl, choice: Choice = Choice {}) -> Catalog {
   Catalog { bowl, choice, total: count_matching(bowl, choice) }
 }
 
+// Returns a catalog of the matching designs whose standard forms aren't taken.
+pub fn Catalog.unused(bowl: Bowl, choice: Choice, taken: Set<Ring>) -> Catalog {
+  left_out = taken.keys().filter(form => is_matching_design(bowl, choice, form)).sorted()
+  Catalog { bowl, choice, total: less_used(count_matching(bowl, choice), left_out.size), left_out }
+}
+
+// Counts the matching designs whose standard forms aren't taken.
+pub fn count_unused(bowl: Bowl, choice: Choice, taken: Set<Ring>) -> Nat {
+  used = taken.count(form => is_matching_design(bowl, choice, form))
+  less_used(count_matching(bowl, choice), used)
+}
+
+fn is_matching_design(bowl: Bowl, choice: Choice, ring: Ring) -> Bool {
+  choice.matches(bowl.symmetry, ring) and bowl.is_design(ring)
+}
+
+fn less_used(designs: Nat, used: Size) -> Nat {
+  designs.checked_sub(Nat.from_u64(u64(used))) else panic("more designs are used than exist")
+}
+
 // The floor has to be a Lyndon word.
 fn Catalog.count_before(self, floor: [Motif]) -> Nat {
-  @total.checked_sub(count_matching(@bowl, @choice, floor)) else panic("a floor added designs")
+  used_after = @left_out.size - @left_out.partition_point(form => form[..] < floor)
+  after = less_used(count_matching(@bowl, @choice, floor), used_after)
+  @total.checked_sub(after) else panic("a floor added designs")
 }
 
 // Returns the number of the design that this ring shows, however it's turned.

@@ -2,6 +2,7 @@
 // so that it stays true when the educator edits the plan.
 import json { Json }
 import random { Rng }
+import ./choice { Choice }
 import ./picking
 import ./plan { Plan, spelling_has_no_retired_name, spelling_is_unique }
 import ./rings { Motif, Ring, forms_identify_designs }
@@ -276,8 +277,14 @@ pub fn Ledger.cards_like(self, plan: Plan, ring: Ring) -> List<Int> {
   numbers.sorted()
 }
 
-// Records new cards with unused designs, and returns them.
-pub fn Ledger.issue(edit self, plan: Plan, wanted: Int, edit rng: Rng) -> List<Card> {
+// Records new cards with unused designs that match, and returns them.
+pub fn Ledger.issue(
+  edit self,
+  plan: Plan,
+  choice: Choice,
+  wanted: Int,
+  edit rng: Rng,
+) -> List<Card> {
   require wanted >= 0
   claim if fails { @cards == old @cards }
   claim if succeeds {
@@ -290,7 +297,7 @@ pub fn Ledger.issue(edit self, plan: Plan, wanted: Int, edit rng: Rng) -> List<C
 
   spec before = self
   earlier = @taken_for(plan).map(card => card.ring)
-  picked = picking.pick(plan.bowl, earlier, wanted, edit rng)
+  picked = picking.pick(plan.bowl, choice, earlier, wanted, edit rng)
   cards = List.filled_by(picked.size, at => Card { number: @cards.size + at + 1, ring: picked[at] })
   @cards.append(picked.map(ring => plan.spell(ring)))
 

@@ -4,7 +4,7 @@ import ./picking { TooFewLeft }
 fn issued(edit ledger: Ledger, plan_text: Str, wanted: Size) -> List<Text> {
   plan = plan.parse(plan_text)
   var rng = random.new(1)
-  cards = ledger.issue(plan, wanted, edit rng)
+  cards = ledger.issue(plan, Choice {}, wanted, edit rng)
   ledger = Ledger.decode(ledger.encode())
   expect cards.all(card => ledger.cards_for(plan).has(card))
   cards.map(card => plan.spell(card.ring)).sorted()

@@ -37,6 +37,8 @@ data IssueOptions {
   cards: Positive = 1,  // how many cards to issue
   new: Bool,            // start the ledger if it doesn't exist
   seed: Int?,           // pick the same designs each time, given the same plan and ledger
+  repeats: Text?,       // only designs that go round this many times, such as 3 or 3,4,6
+  mirror: Answer?,      // only designs that are their own mirror image, or only the rest
 }
 
 data IdentifyOptions {
@@ -69,7 +71,10 @@ ListOptions is cli.Cli {
   from as "--from NUMBER", limit as "--limit N", repeats as "--repeats TIMES", mirror as "--mirror"
 }
 
-IssueOptions is cli.Cli { cards as "-n --cards N", seed as "--seed N" }
+IssueOptions is cli.Cli {
+  cards as "-n --cards N", seed as "--seed N", repeats as "--repeats TIMES", mirror as "--mirror"
+}
+
 IdentifyOptions is cli.Cli { ledger as "--ledger FILE" }
 
 // Issuing cards is the only thing that changes a file.
@@ -167,6 +172,7 @@ fn record_cards(plan: Plan, file: cli.File, options: IssueOptions) -> List<Card>
     result.size == options.cards and every card in result { plan.bowl.allows(card.ring) }
   }
 
+  choice = read_choice(plan, options.repeats, options.mirror)
   seed = options.seed else Random.below(Int.max_value())
   var issued = List<Card>()
   io.update(file.path(), contents => {
@@ -181,15 +187,14 @@ fn record_cards(plan: Plan, file: cli.File, options: IssueOptions) -> List<Card>
 
     var ledger = if contents is some(saved) { decode_ledger(file, saved) } else { Ledger() }
     var rng = random.new(seed)  // This closure may be retried, and has to pick the same again.
-    issued = ledger.issue(plan, options.cards, edit rng)
+    issued = ledger.issue(plan, choice, options.cards, edit rng)
     ledger.encode()
   }) catch e {
     fail match e {
       Failure(failure) => failure
       io.Error(error) => Failure.bad_input(error.unquoted())
       UnknownMotif(unknown) => unknown_motif(unknown)
-      TooFewLeft(few) =>
-        Failure.refused("no cards were issued, since the plan has {report.designs(few.left)} left")
+      TooFewLeft(few) => Failure.refused(report.too_few(choice, few.left))
     }
   }
 

@@ -190,7 +190,7 @@ test "list prints nothing if nothing matches, but still needs a design's number"
 
 test "a choice that isn't the plan's rows, or yes or no, is refused" with scenarios {
   with_tool(() => {
-    command = "list plan"
+    command = each("list plan", "issue plan ledger --new")
     for rows in [
       "3", "2,3", "0", "8", "-2", "+2", "2,", ",2", "2,,4", "2, 4", "2，4", "two", "",
       "99999999999999999999999",
@@ -205,6 +205,8 @@ test "a choice that isn't the plan's rows, or yes or no, is refused" with scenar
       result = run_command("{command} '--mirror={answer}'")
       expect result.exit_code == 2 and result.stdout == "" and result.stderr.contains("--mirror")
     }
+
+    expect read_file("ledger") is none
   })
 }
 
@@ -238,6 +240,60 @@ test "issue hands out each design once, and then refuses" with scenarios {
     expect run_command("issue plan ledger")
       == failed(1, "no cards were issued, since the plan has 0 designs left")
     expect recorded().sorted() == small_designs
+  })
+}
+
+test "issue gives the last design of a group, and then refuses" with scenarios {
+  with_tool(() => {
+    write_file(
+      "plan",
+      """
+        places 6
+        motifs lotus fish-left fish-right
+        mirror fish-left fish-right
+        reflections same
+        """,
+    )
+    write_file("ledger", `{"cards": ["fish-right lotus fish-left fish-right lotus fish-left"]}`)
+    command = "issue plan ledger --repeats 2 --mirror yes"
+    expect run_command("{command} -n 2")
+      == failed(1, "no cards were issued, since the plan has 1 matching design left")
+    expect run_command(command) == printed("""
+      +------------------------------------------+
+      |  Card 2                                  |
+      |  Design 61                               |
+      |      of 74                               |
+      |                                          |
+      |                lotus                     |
+      |                  1                       |
+      |    fish-left 6       2 fish-right        |
+      |   fish-right 5       3 fish-left         |
+      |                  4                       |
+      |                lotus                     |
+      |                                          |
+      |  Stamp clockwise, as seen from above.    |
+      |  A unit of 3 motifs goes round 2 times.  |
+      |  Mirror line: through place 1.           |
+      +------------------------------------------+
+      """)
+    expect run_command(command)
+      == failed(1, "no cards were issued, since the plan has 0 matching designs left")
+    expect recorded().size == 2
+  })
+}
+
+test "a card that goes round six times takes nothing from those that go round three"
+    with scenarios {
+  with_tool(() => {
+    write_file("plan", "places 12\n{pond_rules}")
+    write_ledger([List.filled(3, "cloud wave wave lotus"), List.filled(6, "wave lotus")])
+    expect run_command("issue plan ledger --repeats 3 --cards 41")
+      == failed(1, "no cards were issued, since the plan has 40 matching designs left")
+    expect run_command("issue plan ledger --repeats 3,5") == failed(
+      2,
+      "--repeats takes any of these numbers, joined by commas with no spaces: 1, 2, 3, 4, 6, 12",
+    )
+    expect recorded().size == 2
   })
 }
 
@@ -391,6 +447,21 @@ test "a seed repeats the cards" with scenarios {
     first = run_command("issue plan one --new -n 3 --seed 5")
     expect run_command("issue plan two --new -n 3 --seed 5") == first
     expect run_command("issue plan three --new -n 3 --seed 6") != first
+  })
+}
+
+test "with nothing chosen, a seed gives the cards that earlier versions gave" with scenarios {
+  with_tool(() => {
+    write_file("plan", "places 4\nmotifs a b c")
+    write_ledger([["a", "a", "a", "b"]])
+    expect issue_and_read(3, 5).map(card => card.names.join(" "))
+      == ["a b c c", "a a c b", "a b a b"]
+
+    // So few designs are shuffled, and not guessed.
+    write_file("plan", "places 4\nmotifs a b")
+    write_ledger([["a", "a", "a", "b"]])
+    expect issue_and_read(3, 5).map(card => card.names.join(" "))
+      == ["a b a b", "a a b b", "a b b b"]
   })
 }
 

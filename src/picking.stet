@@ -3,7 +3,8 @@
 import big { Nat }
 import random { Rng }
 import ./bowl { Bowl }
-import ./catalog { Catalog }
+import ./catalog { Catalog, count_unused }
+import ./choice { Choice }
 import ./rings { Ring }
 
 pub data TooFewLeft { left: Nat }
@@ -17,20 +18,28 @@ pub spec fn are_fresh(bowl: Bowl, earlier: [Ring], picked: [Ring]) -> Bool {
   }
 }
 
-// Returns the standard forms of unused designs, each as likely as any other, or fails if
+// Returns the standard forms of unused designs that match, each as likely as any other, or fails if
 // there aren't enough. `earlier` may have repeats, and rings that the rules no longer allow.
-pub fn pick(bowl: Bowl, earlier: [Ring], wanted: Int, edit rng: Rng) -> List<Ring> {
+pub fn pick(bowl: Bowl, choice: Choice, earlier: [Ring], wanted: Int, edit rng: Rng) -> List<Ring> {
   require wanted >= 0, every ring in earlier { ring.size == bowl.places }
   claim if succeeds { result.size == wanted and are_fresh(bowl, earlier, result) }
 
-  catalog = Catalog(bowl)
-  var picks = Picks(bowl, earlier)
-  used = picks.forms.count(form => bowl.is_design(form))
-  left = catalog.total.checked_sub(nat(used)) else panic("more designs are used than exist")
+  var picks = Picks(bowl, choice, earlier)
+  left = count_unused(bowl, choice, picks.forms)
   if left.compare(nat(wanted)) < 0 { fail TooFewLeft { left } }
 
+  // With nothing chosen, used designs are drawn too and passed over, so that a seed keeps giving
+  // the cards that it always has.
+  catalog = if choice.is_everything() {
+    Catalog(bowl)
+  } else {
+    Catalog.unused(bowl, choice, picks.forms)
+  }
+
+  used = catalog.total.checked_sub(left) else panic("more designs are left than exist")
+
   // Guessing works at least half the time, unless there are few enough designs to list them all.
-  is_crowded = catalog.total.compare(nat(used).add(nat(wanted)).mul(nat(2))) <= 0
+  is_crowded = catalog.total.compare(used.add(nat(wanted)).mul(nat(2))) <= 0
   var deck = if is_crowded { shuffled_designs(catalog, edit rng) } else { List<Ring>() }
   while picks.picked.size < wanted {
     picks.offer(
@@ -61,7 +70,7 @@ fn random_number(max: Nat, edit rng: Rng) -> Nat {
   division.remainder.add(nat(1))
 }
 
-type Picks { bowl: Bowl, earlier: List<Ring>, picked: List<Ring>, forms: Set<Ring> }
+type Picks { bowl: Bowl, choice: Choice, earlier: List<Ring>, picked: List<Ring>, forms: Set<Ring> }
   claim are_fresh(@bowl, @earlier, @picked)
   claim every ring in @earlier { has_form_of(@bowl, @forms, ring) }
   claim every ring in @picked { has_form_of(@bowl, @forms, ring) }
@@ -70,13 +79,13 @@ spec fn has_form_of(bowl: Bowl, forms: Set<Ring>, ring: Ring) -> Bool {
   any form in forms { bowl.symmetry.is_standard_form(ring, form) }
 }
 
-fn Picks.new(bowl: Bowl, earlier: [Ring]) -> Picks {
+fn Picks.new(bowl: Bowl, choice: Choice, earlier: [Ring]) -> Picks {
   claim identical(result.bowl, bowl) and result.earlier == earlier and result.picked.is_empty()
 
   var forms = Set<Ring>()
   for ring in earlier { _ = forms.add(bowl.symmetry.standard_form(ring)) }
 
-  Picks { bowl, earlier: copy earlier, picked: [], forms }
+  Picks { bowl, choice, earlier: copy earlier, picked: [], forms }
 }
 
 // Keeps the ring, unless its design is taken.
@@ -85,6 +94,10 @@ fn Picks.offer(edit self, ring: Ring) {
   claim @picked.size <= old @picked.size + 1
 
   if not @bowl.is_design(ring) { panic("the catalog has a ring that breaks the rules") }
+  if not @choice.matches(@bowl.symmetry, ring) {
+    panic("the catalog has a ring that wasn't chosen")
+  }
+
   form = @bowl.symmetry.standard_form(ring)
   if @forms.has(form) { return }
 

@@ -3,13 +3,19 @@ import big { Nat }
 import unicode
 import ./burnside { Move }
 import ./census { Census, Group }
+import ./choice { Choice }
 import ./plan { Plan }
 import ./rings { Ring }
 
 pub fn with_commas(number: Nat) -> Text { number.decimal().with_commas() }
 
-pub fn designs(count: Nat) -> Text {
-  if count == Nat.from_u64(1) { "1 design" } else { "{with_commas(count)} designs" }
+pub fn designs(count: Nat, noun: Str = "design") -> Text {
+  if count == Nat.from_u64(1) { "1 {noun}" } else { "{with_commas(count)} {noun}s" }
+}
+
+pub fn too_few(choice: Choice, left: Nat) -> Text {
+  noun = if choice.is_everything() { "design" } else { "matching design" }
+  "no cards were issued, since the plan has {designs(left, noun)} left"
 }
 
 // The lines that say how a ring repeats, and where its mirror line is if it has one.
