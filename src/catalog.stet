@@ -76,13 +76,15 @@ pub fn Catalog.design(self, number: Nat) -> Ring {
 // Visits the designs from number `first` to `last`, in order, as far as there are any. It keeps
 // halving the dictionary, and skips each half that has none of those numbers.
 pub fn Catalog.each_design<E>(self, first: Nat, last: Nat, visit: fn(Nat, Ring) fails E) {
-  span = census.common_unit(@bowl, @choice)
+  longest_unit = @choice.longest_unit(@bowl.places)
   whole = Section { low: 0, high: @bowl.motif_count(), before: Nat.zero(), through: @total }
   var pending: List<Section> = [whole]
   while pending.pop() is some(section) {
     if not section.has_any_of(first, last) { continue }
-    if section.prefix.size == span {
-      visit(section.through, List.filled_by(@bowl.places, at => section.prefix[at % span]))
+    if section.prefix.size == longest_unit {
+      // The rest of the ring can only repeat its unit.
+      ring = List.filled_by(@bowl.places, at => section.prefix[at % section.period])
+      visit(section.through, ring)
     } else if section.high - section.low == 1 {
       pending.push(section.extended(@bowl.motif_count()))
     } else {

@@ -47,14 +47,16 @@ pub fn count_matching(bowl: Bowl, choice: Choice, floor: [Motif] = [0]) -> Nat {
   match choice.is_mirrored {
     none => count_in_rows(bowl, choice, floor)
     some(true) => count_mirrored_in_rows(bowl, choice, floor)
-    some(false) => count_in_rows(bowl, choice, floor)
-        .checked_sub(count_mirrored_in_rows(bowl, choice, floor))
-      else panic("more designs are their own mirror image than exist")
+    some(false) => {
+      all = count_in_rows(bowl, choice, floor)
+      mirrored = count_mirrored_in_rows(bowl, choice, floor)
+      all.checked_sub(mirrored) else panic("more designs are their own mirror image than exist")
+    }
   }
 }
 
 fn count_in_rows(bowl: Bowl, choice: Choice, floor: [Motif]) -> Nat {
-  groups = group_by_repeats(bowl, RingGraph(bowl, floor), common_unit(bowl, choice))
+  groups = group_by_repeats(bowl, RingGraph(bowl, floor), choice.longest_unit(bowl.places))
   count_designs(groups.filter(group => choice.has_row(group.repeats)))
 }
 
@@ -62,37 +64,32 @@ fn count_in_rows(bowl: Bowl, choice: Choice, floor: [Motif]) -> Nat {
 // has the same standard form whether reflections count or not. So this can act as if they did.
 fn count_mirrored_in_rows(bowl: Bowl, choice: Choice, floor: [Motif]) -> Nat {
   reflecting = bowl.with_reflections()
+  sizes = unit_sizes(bowl.places, choice.longest_unit(bowl.places))
   var total = Nat.zero()
-  for unit, count in mirrored_units(RingGraph(reflecting, floor), common_unit(bowl, choice)) {
+  for unit, count in mirrored_units(RingGraph(reflecting, floor), sizes) {
     if choice.has_row(bowl.places / unit) { total = total.add(count) }
   }
 
   total
 }
 
-// Every matching design repeats after this many places, so longer units needn't be counted.
-pub fn common_unit(bowl: Bowl, choice: Choice) -> Places {
-  rows = choice.repeats else return bowl.places
-  var times: Int = bowl.places
-  for repeats in rows { times = times.gcd(repeats) }
-  bowl.places / times
+fn unit_sizes(places: Places, longest: Places) -> List<Places> {
+  divisors(places).filter(size => size <= longest)
 }
 
-// Returns the groups whose unit divides `span`. A design that repeats is a unit that doesn't, and
-// that follows the rules as a ring of its own.
-fn group_by_repeats(bowl: Bowl, graph: RingGraph, span: Places) -> List<Group> {
-  rings_by_size = graph.rings_by_size(span)
-  rings = without_repeats(span, size => rings_by_size[size])
-  groups = divisors(span).reversed().map(unit => {
-    Group {
-      repeats: bowl.places / unit,
-      designs: divide_exactly(rings[unit], unit),
-      mirrored: none,
-    }
+// A design that repeats is a unit that doesn't, and that follows the rules as a ring of its own.
+fn group_by_repeats(bowl: Bowl, graph: RingGraph, longest_unit: Places) -> List<Group> {
+  sizes = unit_sizes(bowl.places, longest_unit)
+  rings_by_size = graph.rings_by_size(longest_unit)
+  rings = without_repeats(sizes, size => rings_by_size[size])
+  groups = sizes.reversed().map(unit => Group {
+    repeats: bowl.places / unit,
+    designs: divide_exactly(rings[unit], unit),
+    mirrored: none,
   })
 
   if not bowl.symmetry.has_reflections { return groups }
-  merge_reflections(groups, bowl.places, mirrored_units(graph, span))
+  merge_reflections(groups, bowl.places, mirrored_units(graph, sizes))
 }
 
 // Designs pair up with their reflections, apart from those that are their own.
@@ -103,16 +100,17 @@ fn merge_reflections(groups: [Group], places: Places, by_unit: Map<Places, Nat>)
   })
 }
 
-// Counts the units that are their own mirror image, for each size that divides `span`, by averaging
-// over just the mirror lines.
-fn mirrored_units(graph: RingGraph, span: Places) -> Map<Places, Nat> {
-  without_repeats(span, size => burnside.average(burnside.reflection_terms(graph, size)))
+// Counts the units of each size that are their own mirror image, by averaging over just the mirror
+// lines.
+fn mirrored_units(graph: RingGraph, sizes: [Places]) -> Map<Places, Nat> {
+  without_repeats(sizes, size => burnside.average(burnside.reflection_terms(graph, size)))
 }
 
-// Takes a count for each size that divides `places`, and leaves out whatever repeats a smaller one.
-fn without_repeats(places: Places, count: fn(Places) -> Nat) -> Map<Places, Nat> {
+// Takes a count for each size, and leaves out whatever repeats a smaller one. Each size has to come
+// after all its divisors.
+fn without_repeats(sizes: [Places], count: fn(Places) -> Nat) -> Map<Places, Nat> {
   var counts = Map<Places, Nat>()
-  for size in divisors(places) {
+  for size in sizes {
     var rest = count(size)
     for unit, repeating in counts {
       if size % unit == 0 {

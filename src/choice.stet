@@ -14,6 +14,12 @@ pub fn Choice.has_row(self, repeats: Places) -> Bool {
   if @repeats is some(rows) { rows.has(repeats) } else { true }
 }
 
+// No matching design has a longer unit than this.
+pub fn Choice.longest_unit(self, places: Places) -> Places {
+  rows = @repeats else return places
+  places / (rows.min() else panic("a choice has at least one row"))
+}
+
 pub fn Choice.matches(self, symmetry: Symmetry, ring: [Motif]) -> Bool {
   require ring.size > 0
 
