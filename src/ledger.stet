@@ -3,7 +3,7 @@
 import json { Json }
 import random { Rng }
 import ./choice { Choice }
-import ./picking
+import ./picking { Unused }
 import ./plan { Plan, spelling_has_no_retired_name, spelling_is_unique }
 import ./rings { Motif, Ring, forms_identify_designs }
 import ./words { has_words, split_words }
@@ -275,6 +275,13 @@ pub fn Ledger.cards_like(self, plan: Plan, ring: Ring) -> List<Int> {
   }
 
   numbers.sorted()
+}
+
+// Says how many designs `issue` could still give from each row.
+pub fn Ledger.unused(self, plan: Plan) -> List<Unused> {
+  claim succeeds == are_known(plan, @cards)
+
+  picking.unused_by_row(plan.bowl, @taken_for(plan).map(card => card.ring))
 }
 
 // Records new cards with unused designs that match, and returns them.

@@ -11,7 +11,7 @@ import ./catalog { Catalog }
 import ./census { Census }
 import ./choice { Choice }
 import ./ledger { Card, Ledger, UnknownMotif, are_known, is_issue }
-import ./picking { TooFewLeft }
+import ./picking { TooFewLeft, Unused }
 import ./plan { Plan }
 import ./report
 import ./rings { Ring }
@@ -19,12 +19,17 @@ import ./words { split_words }
 
 // Counts and numbers the distinct rings of motifs that fit around a bowl.
 type Command =
-  | count(plan: cli.File)  // count the designs, and group them by how often they repeat
+  // count the designs, and group them by how often they repeat
+  | count(plan: cli.File, CountOptions)
   | list(plan: cli.File, ListOptions)  // list the designs in order, with their numbers
   | issue(plan: cli.File, ledger: cli.File, IssueOptions)  // print cards with unused designs
   | reprint(plan: cli.File, ledger: cli.File, cards: CardNumbers)  // print issued cards again
   // find a ring's standard form and number
   | identify(plan: cli.File, motifs: Words, IdentifyOptions)
+
+data CountOptions {
+  ledger: cli.File?,  // also count the designs that are still unused
+}
 
 data ListOptions {
   from: DesignNumber?,   // start at this design, instead of the first
@@ -66,6 +71,7 @@ DesignNumber is Shown, FromText {
 }
 
 Command is cli.Cli
+CountOptions is cli.Cli { ledger as "--ledger FILE" }
 
 ListOptions is cli.Cli {
   from as "--from NUMBER", limit as "--limit N", repeats as "--repeats TIMES", mirror as "--mirror"
@@ -103,7 +109,21 @@ fn print(text: Str) {
   }
 }
 
-fn count(plan: Plan) { print(report.counts(plan, Census(plan.bowl))) }
+fn count(plan: Plan, options: CountOptions) {
+  claim if succeeds and options.ledger is not none {
+    last read_ledger returned ledger and are_known(plan, ledger.cards)
+  }
+
+  // A bad ledger stops the command before anything is printed.
+  unused = if options.ledger is some(file) { find_unused(plan, file) } else { none }
+  print(report.counts(plan, Census(plan.bowl)))
+  if unused is some(groups) { print("\n" + report.unused_section(groups)) }
+}
+
+fn find_unused(plan: Plan, file: cli.File) -> List<Unused> {
+  ledger = read_ledger(file)
+  ledger.unused(plan) catch e { fail unknown_motif(e) }
+}
 
 fn read_choice(plan: Plan, repeats: Text?, mirror: Answer?) -> Choice {
   Choice {
@@ -298,7 +318,7 @@ fn identify(plan: Plan, ring: Ring, options: IdentifyOptions) {
 
 fn run(command: Command) {
   match command {
-    :count(plan) => count(read_plan(plan))
+    :count(plan, options) => count(read_plan(plan), options)
     :list(plan, options) => list(read_plan(plan), options)
     :issue(plan, ledger, options) => issue(read_plan(plan), ledger, options)
     :reprint(plan, ledger, cards) => reprint(read_plan(plan), read_ledger(ledger), cards)

@@ -320,9 +320,9 @@ fn ring_of(card: [Text], names: [Text]) -> Ring {
 }
 
 // Issues cards, expects the ledger to gain just what was printed, and returns what was.
-fn issue_and_read(wanted: Int, seed: u8) -> List<PrintedCard> {
+fn issue_and_read(wanted: Int, seed: u8, options: Str = "") -> List<PrintedCard> {
   before = recorded()
-  result = run_command("issue plan ledger -n {wanted} --seed {seed}")
+  result = run_command("issue plan ledger -n {wanted} --seed {seed} {options}")
   expect result.exit_code == 0 and result.stderr == ""
 
   cards = read_cards(result.stdout)
@@ -389,6 +389,111 @@ test "printed cards are new designs with the right numbers, as the plan is edite
         expect card.total == "{designs.size}" and card.repetition == repetition_of(ring)
         expect card.mirror_line == model.mirror_line(bowl, ring)
         given.push(card.names)
+      }
+    }
+  })
+}
+
+test "count takes away one design for cards that share it, and none for the rest" with scenarios {
+  with_tool(() => {
+    write_file("plan", "places 4\nmotifs lotus wave cloud\napart lotus lotus\nretired crane\n")
+    write_ledger([
+      ["lotus wave lotus wave"],
+      ["wave lotus wave lotus"],
+      ["lotus lotus wave cloud"],
+      ["lotus wave cloud cloud"],
+      ["cloud cloud cloud cloud"],
+      ["crane wave wave wave"],
+      ["wave wave wave"],
+    ])
+    saved = read_file("ledger")
+    expect run_command("count plan --ledger ledger") == printed("""
+      4 places, 3 motifs. Rotations count as the same design.
+      Kept apart: lotus and lotus
+
+      Symmetry     How many  Rings that each leaves unchanged
+      no turn             1                                56
+      2-fold turn         1                                 8
+      4-fold turn         2                                 2
+      Distinct designs: 68 / 4 = 17
+
+      Repeats    Designs
+      no repeat       12
+      2 times          3
+      4 times          2
+      total           17
+
+      Unused     Designs  Own mirror image
+      no repeat       11                 8
+      2 times          2                 2
+      4 times          1                 1
+      total           14                11
+      """)
+    expect read_file("ledger") == saved
+  })
+}
+
+test "count prints nothing if the ledger is missing or bad" with scenarios {
+  with_tool(() => {
+    write_file("damaged", `{"cards":["lotus`)
+    result = run_command("count plan --ledger {each("missing", "damaged")}")
+    expect result.exit_code == 2 and result.stdout == "" and read_file("missing") is none
+  })
+}
+
+// Returns each number in count's table of unused designs, with the options that choose its group.
+fn unused_cells(bowl: Bowl) -> List<(Choice, Text, Int)> {
+  counts = run_command("count plan --ledger ledger").stdout
+  section = counts.split_text("\n\n").last() else panic("the table comes last")
+  (lines, rows) = (section.lines(), model.rows(bowl))
+  expect lines.size == rows.size + 2
+
+  var cells = List<(Choice, Text, Int)>()
+  for at, line in lines[1..] {
+    numbers = line.words().filter_map(word => word.replace(",", "").to_int())
+    [designs, mirrored] = numbers.last_items(2) else panic("a row has two columns")
+    repeats: List<Places>? = if at < rows.size { [rows[at]] } else { none }
+    options: Text = if at < rows.size { "--repeats {rows[at]}" } else { "" }
+    cells.push((Choice { repeats }, options, designs))
+    cells.push((Choice { repeats, is_mirrored: true }, "{options} --mirror yes", mirrored))
+    cells.push(
+      (Choice { repeats, is_mirrored: false }, "{options} --mirror no", designs - mirrored)
+    )
+  }
+
+  cells
+}
+
+test "issue gives exactly as many from a group as count shows" (seed: Int) with scenarios {
+  with_tool(() => {
+    var rng = random.new(seed)
+    names = stamps[..4]
+    bowl = model.drawn_bowl(2 + rng.below(2), 1 + rng.below(6), edit rng)
+    every_stamp = with_retired(bowl, names.size, edit rng)
+    write_file("plan", plan_text(every_stamp, names, bowl.motif_count()))
+
+    // These may share a design, break a rule or have a retired motif.
+    given = List.filled_by(rng.below(30), _ => List.filled_by(bowl.places, _ => Size(rng.below(4))))
+    taken = Set.of(given.flat_map(ring => model.views(every_stamp, ring)))
+    old_cards = given.map(ring => ring.map(motif => names[motif]))
+    designs = model.designs(bowl)
+    unused = designs.filter(design => not model.views(bowl, design).any(view => taken.has(view)))
+
+    write_ledger(old_cards)
+    for (choice, options, shown) in unused_cells(bowl) {
+      expected = unused.filter(design => model.matches(bowl, choice, design))
+      expect shown == expected.size
+
+      write_ledger(old_cards)
+      refusal = run_command("issue plan ledger {options} -n {shown + 1}")
+      expect refusal.exit_code == 1 and refusal.stderr.contains("the plan has {shown} ")
+      if shown == 0 { continue }
+
+      cards = issue_and_read(shown, u8(rng.below(256)), options)
+      expect cards.map(card => ring_of(card.names, names)).sorted() == expected
+      for card in cards {
+        expect designs.find(ring_of(card.names, names)).map(index => "{index + 1}") == card.design
+        expect card.total == "{designs.size}"
       }
     }
   })
@@ -523,6 +628,7 @@ test "every command that reads the ledger stops at its first unknown name" (seed
     }
 
     for command in [
+      "count plan --ledger ledger",
       "reprint plan ledger 1",
       "identify plan a b c --ledger ledger",
       "issue plan ledger --new",
@@ -543,6 +649,15 @@ test "two runs at once act as if one ran after the other" with scenarios {
   with_tool(() => {
     if each(false, true) { expect run_command("issue plan ledger --new").exit_code == 0 }
     check_concurrent("issue plan ledger --new -n 2 --seed 1", "issue plan ledger --new --seed 1")
+  })
+}
+
+test "two runs at once can't both have the last design of a group" with scenarios {
+  with_tool(() => {
+    check_concurrent(
+      "issue plan ledger --new --repeats 2 --mirror yes --seed 1",
+      "issue plan ledger --new --mirror yes -n 2 --seed 1",
+    )
   })
 }
 

@@ -2,7 +2,8 @@
 // decides, so a slip in the counting could never put a bad or repeated design on a card.
 import big { Nat }
 import random { Rng }
-import ./bowl { Bowl }
+import ./bowl { Bowl, Places }
+import ./burnside
 import ./catalog { Catalog, count_unused }
 import ./choice { Choice }
 import ./rings { Ring }
@@ -54,6 +55,25 @@ pub fn pick(bowl: Bowl, choice: Choice, earlier: [Ring], wanted: Int, edit rng: 
   picks.picked
 }
 
+// The unused designs in one row of `count`'s table, and how many are their own mirror image.
+pub data Unused { repeats: Places, designs: Nat, mirrored: Nat }
+
+// Says how many designs `pick` could still give from each row.
+pub fn unused_by_row(bowl: Bowl, earlier: [Ring]) -> List<Unused> {
+  taken = standard_forms(bowl, earlier)
+  burnside.divisors(bowl.places).map(repeats => Unused {
+    repeats,
+    designs: count_unused(bowl, Choice { repeats: [repeats] }, taken),
+    mirrored: count_unused(bowl, Choice { repeats: [repeats], is_mirrored: true }, taken),
+  })
+}
+
+fn standard_forms(bowl: Bowl, all: [Ring]) -> Set<Ring> {
+  var forms = Set<Ring>()
+  for ring in all { _ = forms.add(bowl.symmetry.standard_form(ring)) }
+  forms
+}
+
 fn nat(number: Int) -> Nat { Nat.from_u64(u64(number)) }
 
 fn shuffled_designs(catalog: Catalog, edit rng: Rng) -> List<Ring> {
@@ -82,10 +102,7 @@ spec fn has_form_of(bowl: Bowl, forms: Set<Ring>, ring: Ring) -> Bool {
 fn Picks.new(bowl: Bowl, choice: Choice, earlier: [Ring]) -> Picks {
   claim identical(result.bowl, bowl) and result.earlier == earlier and result.picked.is_empty()
 
-  var forms = Set<Ring>()
-  for ring in earlier { _ = forms.add(bowl.symmetry.standard_form(ring)) }
-
-  Picks { bowl, choice, earlier: copy earlier, picked: [], forms }
+  Picks { bowl, choice, earlier: copy earlier, picked: [], forms: standard_forms(bowl, earlier) }
 }
 
 // Keeps the ring, unless its design is taken.

@@ -4,6 +4,7 @@ import unicode
 import ./burnside { Move }
 import ./census { Census, Group }
 import ./choice { Choice }
+import ./picking { Unused }
 import ./plan { Plan }
 import ./rings { Ring }
 
@@ -117,6 +118,19 @@ fn group_row(group: Group) -> List<Text> {
   var row: List<Text> = [how_often(group.repeats), with_commas(group.designs)]
   if group.mirrored is some(mirrored) { row.push(with_commas(mirrored)) }
   row
+}
+
+pub fn unused_section(groups: [Unused]) -> Text {
+  var rows: List<List<Text>> = [["Unused", "Designs", "Own mirror image"]]
+  var designs = Nat.zero(), mirrored = Nat.zero()
+  for group in groups {
+    rows.push([how_often(group.repeats), with_commas(group.designs), with_commas(group.mirrored)])
+    designs = designs.add(group.designs)
+    mirrored = mirrored.add(group.mirrored)
+  }
+
+  rows.push(["total", with_commas(designs), with_commas(mirrored)])
+  unicode.format_table(rows, [:left, :right, :right])
 }
 
 fn how_often(repeats: Int) -> Text {
