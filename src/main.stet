@@ -74,11 +74,17 @@ Command is cli.Cli
 CountOptions is cli.Cli { ledger as "--ledger FILE" }
 
 ListOptions is cli.Cli {
-  from as "--from NUMBER", limit as "--limit N", repeats as "--repeats TIMES", mirror as "--mirror"
+  from as "--from NUMBER",
+  limit as "--limit N",
+  repeats as "--repeats TIMES",
+  mirror as "--mirror ANSWER"
 }
 
 IssueOptions is cli.Cli {
-  cards as "-n --cards N", seed as "--seed N", repeats as "--repeats TIMES", mirror as "--mirror"
+  cards as "-n --cards N",
+  seed as "--seed N",
+  repeats as "--repeats TIMES",
+  mirror as "--mirror ANSWER"
 }
 
 IdentifyOptions is cli.Cli { ledger as "--ledger FILE" }
