@@ -20,8 +20,16 @@ pub fn Choice.longest_unit(self, places: Places) -> Places {
   places / (rows.min() else panic("a choice has at least one row"))
 }
 
+// Whether the ring has the symmetry that was asked for.
+pub spec fn Choice.is_met_by(self, symmetry: Symmetry, ring: [Motif]) -> Bool {
+  (if @repeats is some(rows) {
+    any times in rows { rings.goes_round(ring, times) }
+  }) and (if @is_mirrored is some(wanted) { symmetry.is_own_mirror_image(ring) == wanted })
+}
+
 pub fn Choice.matches(self, symmetry: Symmetry, ring: [Motif]) -> Bool {
   require ring.size > 0
+  claim result == @is_met_by(symmetry, ring)
 
   if @repeats is some(rows) and not rows.has(ring.size / rings.unit_size(ring)) { return false }
   is_mirrored = @is_mirrored else return true

@@ -93,8 +93,27 @@ fn rotation_to(ring: [Motif], view: [Motif]) -> Size? {
   none
 }
 
+// Whether the ring is its first `size` motifs, a whole number of times.
+pub spec fn has_unit(ring: [Motif], size: Int) -> Bool {
+  size >= 1
+    and ring.size % size == 0
+    and every at in size..ring.size { ring[at] == ring[at - size] }
+}
+
+// Whether a unit goes round this many times, and there's no shorter one.
+pub spec fn goes_round(ring: [Motif], times: Int) -> Bool {
+  any size in 1..=ring.size {
+    size * times == ring.size
+      and has_unit(ring, size)
+      and every shorter in 1..size { not has_unit(ring, shorter) }
+  }
+}
+
 // Returns the size of the shortest run of motifs that makes up the ring when it's repeated.
 pub fn unit_size(ring: [Motif]) -> Size {
+  claim if ring.size > 0 { result <= ring.size and has_unit(ring, result) }
+  claim every shorter in 1..result { not has_unit(ring, shorter) }
+
   for size in 1..ring.size {
     if ring.size % size == 0 and ring[size..] == ring[..ring.size - size] { return size }
   }
@@ -102,10 +121,31 @@ pub fn unit_size(ring: [Motif]) -> Size {
   ring.size
 }
 
+pub spec fn Symmetry.is_own_mirror_image(self, ring: [Motif]) -> Bool {
+  is_rotation(@mirror_image(ring), ring)
+}
+
+// Whether each motif faces its partner across a line through this crossing. Two places face each
+// other if either end of the line is halfway between them.
+pub spec fn Symmetry.is_mirror_line(self, ring: [Motif], crossing: Int) -> Bool {
+  every a in 0..ring.size {
+    every b in 0..ring.size {
+      if a + b == crossing or a + b == crossing + ring.size { @partners.get(ring[a]) == ring[b] }
+    }
+  }
+}
+
 // Returns where a mirror line first crosses the rim, or none if the ring isn't its own mirror
 // image. It counts half places clockwise, so 0 is the first place, and 1 is the gap after it. A
 // line crosses on opposite sides, so the first crossing is less than halfway round.
 pub fn Symmetry.mirror_line(self, ring: [Motif]) -> Size? {
+  claim (result is not none) == @is_own_mirror_image(ring)
+  claim if result is some(first) {
+    first < ring.size
+      and @is_mirror_line(ring, first)
+      and every earlier in 0..first { not @is_mirror_line(ring, earlier) }
+  }
+
   for crossing in 0..ring.size {
     if @has_mirror_line_at(ring, crossing) { return crossing }
   }
@@ -115,6 +155,11 @@ pub fn Symmetry.mirror_line(self, ring: [Motif]) -> Size? {
 
 fn Symmetry.has_mirror_line_at(self, ring: [Motif], crossing: Size) -> Bool {
   require crossing < ring.size
+  claim result == @is_mirror_line(ring, crossing)
+  claim result
+    == (ring
+      == @mirror_image(ring)[ring.size - 1 - crossing..]
+        + @mirror_image(ring)[..ring.size - 1 - crossing])
 
   for place, motif in ring {
     facing = if place <= crossing { crossing - place } else { crossing - place + ring.size }
