@@ -302,6 +302,10 @@ pub fn Ledger.issue(
     result.size == wanted and @has_issued(old @cards, plan, result)
   }
 
+  claim if succeeds {
+    every card in result { choice.is_met_by(plan.bowl.symmetry, card.ring) }
+  }
+
   spec before = self
   earlier = @taken_for(plan).map(card => card.ring)
   picked = picking.pick(plan.bowl, choice, earlier, wanted, edit rng)

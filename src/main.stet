@@ -189,7 +189,7 @@ fn unknown_motif(unknown: UnknownMotif) -> Failure {
 }
 
 // Runs that share a ledger take turns here, so each one sees every card that came before.
-fn record_cards(plan: Plan, file: cli.File, options: IssueOptions) -> List<Card> {
+fn record_cards(plan: Plan, choice: Choice, file: cli.File, options: IssueOptions) -> List<Card> {
   claim never uses files except [io.update]
   claim io.update.calls.size <= 1
   claim if succeeds { io.update returned _ }
@@ -198,13 +198,19 @@ fn record_cards(plan: Plan, file: cli.File, options: IssueOptions) -> List<Card>
     result.size == options.cards and every card in result { plan.bowl.allows(card.ring) }
   }
 
-  choice = read_choice(plan, options.repeats, options.mirror)
+  claim if succeeds {
+    every card in result { choice.is_met_by(plan.bowl.symmetry, card.ring) }
+  }
+
   seed = options.seed else Random.below(Int.max_value())
   var issued = List<Card>()
   io.update(file.path(), contents => {
     // `io.update` saves this closure's last result, in place of the contents that it was given.
     claim if succeeds { is_issue(contents, result, plan, issued) }
     claim if succeeds { last Ledger.issue returned recorded and issued == recorded }
+    claim if succeeds {
+      every card in issued { choice.is_met_by(plan.bowl.symmetry, card.ring) }
+    }
 
     // A mistyped name mustn't start an empty ledger, which would make every design look unused.
     if contents is none and not options.new {
@@ -245,9 +251,16 @@ fn issue(plan: Plan, file: cli.File, options: IssueOptions) {
     last record_cards returned recorded and recorded.get(cards.draw.calls.size) == card
   }
 
+  // Each has the symmetry that was asked for.
+  claim before cards.draw(_, _, card) {
+    last read_choice(plan, options.repeats, options.mirror) returned asked
+      and asked.is_met_by(plan.bowl.symmetry, card.ring)
+  }
+
   claim if succeeds { cards.draw.calls.size == options.cards }
 
-  issued = record_cards(plan, file, options)
+  choice = read_choice(plan, options.repeats, options.mirror)
+  issued = record_cards(plan, choice, file, options)
   print_cards(plan, issued) catch failure {
     numbers = issued.map(card => "{card.number}").join(" ")
     io.print_error("bowl: these cards are in the ledger, so use reprint to get them: {numbers}")

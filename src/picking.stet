@@ -1,5 +1,5 @@
 // Picks designs that nobody has been given. The catalog only proposes rings, and `Picks.offer`
-// decides, so a slip in the counting could never put a bad or repeated design on a card.
+// decides, so a slip in the counting could never put a bad, repeated or unwanted design on a card.
 import big { Nat }
 import random { Rng }
 import ./bowl { Bowl, Places }
@@ -24,6 +24,12 @@ pub spec fn are_fresh(bowl: Bowl, earlier: [Ring], picked: [Ring]) -> Bool {
 pub fn pick(bowl: Bowl, choice: Choice, earlier: [Ring], wanted: Int, edit rng: Rng) -> List<Ring> {
   require wanted >= 0, every ring in earlier { ring.size == bowl.places }
   claim if succeeds { result.size == wanted and are_fresh(bowl, earlier, result) }
+  claim if succeeds {
+    every ring in result { choice.is_met_by(bowl.symmetry, ring) }
+  }
+
+  // It refuses just when more are wanted than `unused_by_row` would show.
+  claim succeeds == (wanted <= count_unused(bowl, choice, standard_forms(bowl, earlier)).value())
 
   var picks = Picks(bowl, choice, earlier)
   left = count_unused(bowl, choice, picks.forms)
@@ -92,6 +98,7 @@ fn random_number(max: Nat, edit rng: Rng) -> Nat {
 
 type Picks { bowl: Bowl, choice: Choice, earlier: List<Ring>, picked: List<Ring>, forms: Set<Ring> }
   claim are_fresh(@bowl, @earlier, @picked)
+  claim every ring in @picked { @choice.is_met_by(@bowl.symmetry, ring) }
   claim every ring in @earlier { has_form_of(@bowl, @forms, ring) }
   claim every ring in @picked { has_form_of(@bowl, @forms, ring) }
 
@@ -101,13 +108,14 @@ spec fn has_form_of(bowl: Bowl, forms: Set<Ring>, ring: Ring) -> Bool {
 
 fn Picks.new(bowl: Bowl, choice: Choice, earlier: [Ring]) -> Picks {
   claim identical(result.bowl, bowl) and result.earlier == earlier and result.picked.is_empty()
+  claim result.choice == choice
 
   Picks { bowl, choice, earlier: copy earlier, picked: [], forms: standard_forms(bowl, earlier) }
 }
 
 // Keeps the ring, unless its design is taken.
 fn Picks.offer(edit self, ring: Ring) {
-  claim identical(@bowl, old @bowl) and @earlier == old @earlier
+  claim identical(@bowl, old @bowl) and @choice == old @choice and @earlier == old @earlier
   claim @picked.size <= old @picked.size + 1
 
   if not @bowl.is_design(ring) { panic("the catalog has a ring that breaks the rules") }
