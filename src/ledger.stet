@@ -281,8 +281,10 @@ pub fn Ledger.cards_like(self, plan: Plan, ring: Ring) -> List<Int> {
 pub fn Ledger.unused(self, plan: Plan) -> List<Unused> {
   claim succeeds == are_known(plan, @cards)
 
-  picking.unused_by_row(plan.bowl, @taken_for(plan).map(card => card.ring))
+  picking.unused_by_row(plan.bowl, @taken_rings(plan))
 }
+
+fn Ledger.taken_rings(self, plan: Plan) -> List<Ring> { @taken_for(plan).map(card => card.ring) }
 
 // Records new cards with unused designs that match, and returns them.
 pub fn Ledger.issue(
@@ -306,8 +308,17 @@ pub fn Ledger.issue(
     every card in result { choice.is_met_by(plan.bowl.symmetry, card.ring) }
   }
 
+  // It gives as many from a group as `count` shows, and no more.
+  claim if (old self).unused(plan) returns rows {
+    every row in rows {
+      every shown: Int {
+        if row.shows(choice, shown) { succeeds == (wanted <= shown) }
+      }
+    }
+  }
+
   spec before = self
-  earlier = @taken_for(plan).map(card => card.ring)
+  earlier = @taken_rings(plan)
   picked = picking.pick(plan.bowl, choice, earlier, wanted, edit rng)
   cards = List.filled_by(picked.size, at => Card { number: @cards.size + at + 1, ring: picked[at] })
   @cards.append(picked.map(ring => plan.spell(ring)))

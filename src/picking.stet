@@ -64,14 +64,26 @@ pub fn pick(bowl: Bowl, choice: Choice, earlier: [Ring], wanted: Int, edit rng: 
 // The unused designs in one row of `count`'s table, and how many are their own mirror image.
 pub data Unused { repeats: Places, designs: Nat, mirrored: Nat }
 
+// Whether the row has this number for this choice, in either column.
+pub spec fn Unused.shows(self, choice: Choice, number: Int) -> Bool {
+  choice.repeats is some([times]) and times == @repeats and match choice.is_mirrored {
+    none => number == @designs.value()
+    some(true) => number == @mirrored.value()
+    some(false) => false
+  }
+}
+
 // Says how many designs `pick` could still give from each row.
 pub fn unused_by_row(bowl: Bowl, earlier: [Ring]) -> List<Unused> {
   taken = standard_forms(bowl, earlier)
-  burnside.divisors(bowl.places).map(repeats => Unused {
-    repeats,
-    designs: count_unused(bowl, Choice { repeats: [repeats] }, taken),
-    mirrored: count_unused(bowl, Choice { repeats: [repeats], is_mirrored: true }, taken),
-  })
+  var rows = List<Unused>()
+  for repeats in burnside.divisors(bowl.places) {
+    designs = count_unused(bowl, Choice { repeats: [repeats] }, taken)
+    mirrored = count_unused(bowl, Choice { repeats: [repeats], is_mirrored: true }, taken)
+    rows.push(Unused { repeats, designs, mirrored })
+  }
+
+  rows
 }
 
 fn standard_forms(bowl: Bowl, all: [Ring]) -> Set<Ring> {
