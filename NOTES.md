@@ -2,9 +2,10 @@
 
 ## Open questions about the spec
 
-- **Is a motif whose partner is retired its own mirror image?** It is in `count`'s table of repeats,
-  so `--mirror`, the unused designs and the mirror line go by that too. With `fish-left` retired, a
-  ring of `fish-right` is then said to have a mirror line, though a real mirror would turn the fish.
+- **Should `--record` take a ring whose design is already on a card, or that breaks a neighbor
+  rule?** A recorded ring is a card like any other, so rules 1 and 2 say no, and it's refused.
+  `issue` can't give out either design today. But if an `apart` line is later removed, a ring that
+  it ruled out can be issued, unless it's recorded then.
 
 ## Rules that must always hold
 
@@ -23,6 +24,10 @@
 11. The unused designs that `count` shows for a group are exactly as many as `issue` will give from
     it.
 12. Choosing by symmetry never changes a design's number.
+13. `reprint` draws a recorded ring just as it was typed, place for place.
+14. A ring is said to have a mirror line only if a mirror would show the same ring, going by all of
+    the plan's `mirror` lines.
+15. Without `--record`, `identify` changes no file.
 
 ## Other rules
 
@@ -36,11 +41,18 @@
 - There's no limit on size.
 - A copied or hard-linked ledger becomes a separate one.
 - `issue` gives all the cards that were asked for, or none.
-- A missing ledger is an error without `--new`, and a damaged one is never overwritten.
+- Only `issue --new` starts a ledger. Otherwise a missing one is an error. A damaged one is never
+  overwritten.
+- When `--record` refuses a ring, it prints what `identify --ledger` would, says why on standard
+  error, and exits with 1.
+- If `--record` saves a ring and its output is then lost, it gives the card's number on standard
+  error.
 - `--new` keeps a ledger that already exists.
 - A card with a retired motif stays in the ledger. With `reflections same`, it uses up its mirror
   image, if today's motifs can stamp that. Otherwise it uses up nothing.
-- In counting and comparing today's designs, a motif whose partner is retired has no partner.
+- A ring with a motif whose partner is retired is never its own mirror image. But in deciding which
+  of today's rings are the same design, that motif has no partner. So with `reflections same`, a
+  ring of `lotus wave fish-right` is still the same design as `fish-right wave lotus`.
 - A card that no longer fits the plan can't be reprinted.
 - A crash after saving leaves cards recorded but not printed. They count as used.
 - `list` shows 50 designs unless `--limit` says otherwise.
