@@ -17,6 +17,17 @@ pub fn Bowl.with_reflections(self) -> Bowl {
   Bowl { ..self, symmetry: Symmetry { ..@symmetry, has_reflections: true } }
 }
 
+// Leaves out the rings that have a one-way motif, by letting it touch nothing. The motifs keep
+// their numbers, so the other rings keep their order.
+pub fn Bowl.without_one_way_motifs(self) -> Bowl {
+  var apart = copy @apart
+  for motif in @symmetry.one_way {
+    for other in 0..@motif_count() { _ = apart.add((motif, other)) }
+  }
+
+  Bowl { ..self, apart }
+}
+
 pub fn Bowl.is_written_apart(self, a: Motif, b: Motif) -> Bool {
   @apart.has((a, b)) or @apart.has((b, a))
 }

@@ -25,7 +25,12 @@ pub fn Census.new(bowl: Bowl) -> Census {
   graph = RingGraph(bowl)
   terms = burnside.terms(bowl, graph)
   total = burnside.average(terms)
-  groups = group_by_repeats(bowl, graph, bowl.places)
+  var groups = group_by_repeats(bowl, graph, bowl.places)
+  if bowl.symmetry.has_reflections {
+    by_unit = mirrored_units(bowl, bowl.places)
+    for edit group in groups { group.mirrored = by_unit[bowl.places / group.repeats] }
+  }
+
   if count_designs(groups) != total { panic("the groups don't add up to the total") }
   Census { terms, total, groups }
 }
@@ -60,17 +65,21 @@ fn count_in_rows(bowl: Bowl, choice: Choice, floor: [Motif]) -> Nat {
   count_designs(groups.filter(group => choice.has_row(group.repeats)))
 }
 
-// A design that's its own mirror image keeps a rule only if it keeps the rule's mirror image, and
-// has the same standard form whether reflections count or not. So this can act as if they did.
 fn count_mirrored_in_rows(bowl: Bowl, choice: Choice, floor: [Motif]) -> Nat {
-  reflecting = bowl.with_reflections()
-  sizes = unit_sizes(bowl.places, choice.longest_unit(bowl.places))
   var total = Nat.zero()
-  for unit, count in mirrored_units(RingGraph(reflecting, floor), sizes) {
+  for unit, count in mirrored_units(bowl, choice.longest_unit(bowl.places), floor) {
     if choice.has_row(bowl.places / unit) { total = total.add(count) }
   }
 
   total
+}
+
+// Counts the units of each size that are their own mirror image. Such a design keeps a rule only if
+// it keeps the rule's mirror image, and has the same standard form whether reflections count or
+// not. So this can act as if they did.
+fn mirrored_units(bowl: Bowl, longest_unit: Places, floor: [Motif] = [0]) -> Map<Places, Nat> {
+  reflecting = bowl.with_reflections().without_one_way_motifs()
+  reversible_units(RingGraph(reflecting, floor), unit_sizes(bowl.places, longest_unit))
 }
 
 fn unit_sizes(places: Places, longest: Places) -> List<Places> {
@@ -89,20 +98,20 @@ fn group_by_repeats(bowl: Bowl, graph: RingGraph, longest_unit: Places) -> List<
   })
 
   if not bowl.symmetry.has_reflections { return groups }
-  merge_reflections(groups, bowl.places, mirrored_units(graph, sizes))
+  merge_reflections(groups, bowl.places, reversible_units(graph, sizes))
 }
 
-// Designs pair up with their reflections, apart from those that are their own.
+// Designs pair up with their reflections, apart from the reversible ones.
 fn merge_reflections(groups: [Group], places: Places, by_unit: Map<Places, Nat>) -> List<Group> {
   groups.map(group => {
-    mirrored = by_unit[places / group.repeats]
-    Group { ..group, designs: divide_exactly(group.designs.add(mirrored), 2), mirrored }
+    reversible = by_unit[places / group.repeats]
+    Group { ..group, designs: divide_exactly(group.designs.add(reversible), 2) }
   })
 }
 
-// Counts the units of each size that are their own mirror image, by averaging over just the mirror
-// lines.
-fn mirrored_units(graph: RingGraph, sizes: [Places]) -> Map<Places, Nat> {
+// Counts the units of each size that a reflection only turns, by averaging over just the
+// reflections. They're their own mirror image unless they have a one-way motif.
+fn reversible_units(graph: RingGraph, sizes: [Places]) -> Map<Places, Nat> {
   without_repeats(sizes, size => burnside.average(burnside.reflection_terms(graph, size)))
 }
 

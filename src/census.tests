@@ -11,7 +11,7 @@ test "each group matches sorting the designs by hand" (sketch: Sketch) {
     members = designs.filter(ring => model.repeats(ring) == group.repeats)
     expect "{group.designs}" == "{members.size}"
 
-    mirrored = members.count(ring => model.turns(ring).has(model.in_mirror(bowl, ring)))
+    mirrored = members.count(ring => model.is_own_mirror_image(bowl, ring))
     expect group.mirrored
       == if bowl.symmetry.has_reflections { Nat.from_u64(u64(mirrored)) } else { none }
   }

@@ -310,6 +310,10 @@ fn plan_text(bowl: Bowl, names: [Text], count: Size) -> Text {
     if a < b { text.add("mirror {names[a]} {names[b]}\n") }
   }
 
+  for motif in bowl.symmetry.one_way {
+    text.add("retired old-{names[motif]}\nmirror old-{names[motif]} {names[motif]}\n")
+  }
+
   for (a, b) in bowl.apart { text.add("apart {names[a]} {names[b]}\n") }
   if bowl.symmetry.has_reflections { text.add("reflections same\n") }
   text
@@ -387,7 +391,7 @@ test "printed cards are new designs with the right numbers, as the plan is edite
         _ = unused.remove(unused.find(ring) else panic("a card isn't an unused design"))
         expect designs.find(ring).map(index => "{index + 1}") == card.design
         expect card.total == "{designs.size}" and card.repetition == repetition_of(ring)
-        expect card.mirror_line == model.mirror_line(bowl, ring)
+        expect card.mirror_line == model.mirror_line(every_stamp, ring)
         given.push(card.names)
       }
     }
@@ -481,7 +485,7 @@ test "issue gives exactly as many from a group as count shows" (seed: Int) with 
 
     write_ledger(old_cards)
     for (choice, options, shown) in unused_cells(bowl) {
-      expected = unused.filter(design => model.matches(bowl, choice, design))
+      expected = unused.filter(design => model.matches(every_stamp, choice, design))
       expect shown == expected.size
 
       write_ledger(old_cards)
@@ -515,6 +519,75 @@ test "retiring one mirror partner doesn't free the reflections of its cards" wit
       .ends_with("Issued as card {number}.\n")
     expect run_command("reprint plan ledger {number}")
       == failed(1, "card {number} no longer fits the plan: lotus left")
+  })
+}
+
+const one_way_plan = """
+  places 4
+  motifs lotus wave fish-right
+  retired fish-left
+  mirror fish-left fish-right
+  """
+
+test "a motif whose partner is retired has no mirror line, while the plan pairs them"
+    with scenarios {
+  with_tool(() => {
+    command = "identify plan fish-right wave lotus wave"
+    write_file("plan", "{one_way_plan}\nreflections same")
+    expect run_command(command) == printed("""
+      Standard form: lotus wave fish-right wave
+      That's your ring from place 3, read clockwise.
+      The pattern doesn't repeat.
+      Design 11 of 21
+      """)
+
+    write_file("plan", one_way_plan.replace("mirror fish-left fish-right", "reflections same"))
+    expect run_command(command).stdout.ends_with("Mirror line: through place 1.\nDesign 11 of 21\n")
+  })
+}
+
+test "a motif whose partner is retired matches --mirror no" with scenarios {
+  with_tool(() => {
+    write_file("plan", "{one_way_plan}\nreflections different")
+    expect run_command("list plan --mirror no --repeats 2,4") == printed("""
+      14\tlotus fish-right lotus fish-right
+      22\twave fish-right wave fish-right
+      24\tfish-right fish-right fish-right fish-right
+      """)
+  })
+}
+
+test "a motif whose partner is retired is in neither of count's mirror columns" with scenarios {
+  with_tool(() => {
+    write_file("plan", "{one_way_plan}\nreflections same")
+    write_ledger([
+      ["lotus fish-right lotus fish-right"],
+      ["wave wave wave lotus"],
+      ["fish-left fish-left fish-left fish-left"],
+    ])
+    expect run_command("count plan --ledger ledger") == printed("""
+      4 places, 3 motifs. Rotations and reflections count as the same design.
+
+      Symmetry                   How many  Rings that each leaves unchanged
+      no turn                           1                                81
+      2-fold turn                       1                                 9
+      4-fold turn                       2                                 3
+      mirror through two places         2                                27
+      mirror through two gaps           2                                 9
+      Distinct designs: 168 / 8 = 21
+
+      Repeats    Designs  Own mirror image
+      no repeat       15                 3
+      2 times          3                 1
+      4 times          3                 2
+      total           21
+
+      Unused     Designs  Own mirror image
+      no repeat       14                 2
+      2 times          2                 1
+      4 times          2                 2
+      total           18                 5
+      """)
   })
 }
 

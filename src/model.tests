@@ -8,6 +8,7 @@ type SmallMotif = Int where 0 <= it <= 3
 type MotifCount = Int where 1 <= it <= 4
 type SmallPlaces = Int where 1 <= it <= 12
 type Pairs = List<(SmallMotif, SmallMotif)> where it.size <= 4
+type FewMotifs = List<SmallMotif> where it.size <= 2
 
 // The generated description of a bowl that's small enough for the model.
 pub data Sketch {
@@ -16,6 +17,7 @@ pub data Sketch {
   mirrors: Pairs,
   apart: Pairs,
   has_reflections: Bool,
+  with_retired_partners: FewMotifs,
 }
 
 pub fn Sketch.bowl(self) -> Bowl {
@@ -26,19 +28,24 @@ pub fn Sketch.bowl(self) -> Bowl {
     if partners[a] == a and partners[b] == b { partners.swap(a, b) }
   }
 
+  one_way = unpaired(partners).filter(motif => @with_retired_partners.any(other => other == motif))
   max_places = [12, 12, 7, 6][count - 1]  // These give at most 4,096 rings.
   Bowl {
     places: (@places - 1) % max_places + 1,
-    symmetry: Symmetry { partners, has_reflections: @has_reflections },
+    symmetry: Symmetry { partners, has_reflections: @has_reflections, one_way },
     apart: Set.of(@apart.map(((a, b)) => (Size(a % count), Size(b % count)))),
   }
 }
 
+fn unpaired(partners: [Size]) -> List<Size> { partners.filter(motif => partners[motif] == motif) }
+
 // A bowl of the size that a workshop uses: 5 to 10 motifs, 12 to 36 places, and both partners and
-// neighbor rules.
+// neighbor rules. Some motifs may have retired partners.
 pub fn real_bowl(edit rng: Rng) -> Bowl {
   (count, places) = (5 + rng.below(6), 12 + rng.below(25))
-  drawn_bowl(count, places, edit rng, at_least: 1)
+  var bowl = drawn_bowl(count, places, edit rng, at_least: 1)
+  bowl.symmetry.one_way = unpaired(bowl.symmetry.partners).filter(_ => rng.below(4) == 0)
+  bowl
 }
 
 // Draws the partners and the neighbor rules evenly, where generated parameters would lean toward
@@ -109,8 +116,15 @@ pub fn plain_bowl(motif_count: Size, places: Size, has_reflections: Bool) -> Bow
 // A ring that repeats r times is unchanged by exactly r turns.
 pub fn repeats(ring: Ring) -> Int { turns(ring).count(turned => turned == ring) }
 
+// A real mirror shows retired partners too. They get numbers past those of the motifs in use.
+fn in_real_mirror(bowl: Bowl, ring: Ring) -> Ring {
+  (partners, one_way) = (bowl.symmetry.partners, bowl.symmetry.one_way)
+  ring.reversed()
+    .map(motif => if one_way.has(motif) { Size(partners.size + motif) } else { partners[motif] })
+}
+
 pub fn is_own_mirror_image(bowl: Bowl, ring: Ring) -> Bool {
-  turns(ring).has(in_mirror(bowl, ring))
+  turns(ring).has(in_real_mirror(bowl, ring))
 }
 
 // Walks right round the rim, and holds a mirror to each place and then to the gap after it.
@@ -118,8 +132,8 @@ pub fn mirror_line(bowl: Bowl, ring: Ring) -> Text? {
   from = turns(ring)
   for at in 0..ring.size {
     (next, closed) = ((at + 1) % ring.size, from[at] + [ring[at]])
-    if in_mirror(bowl, closed) == closed { return "Mirror line: through place {at + 1}." }
-    if in_mirror(bowl, from[next]) == from[next] {
+    if in_real_mirror(bowl, closed) == closed { return "Mirror line: through place {at + 1}." }
+    if in_real_mirror(bowl, from[next]) == from[next] {
       return "Mirror line: between places {at + 1} and {next + 1}."
     }
   }

@@ -197,16 +197,20 @@ pub fn parse(text: Str) -> Plan {
   places = read_places(lines)
   retired = read_retired(lines, names)
   mirrors = read_mirrors(lines, names, retired)
-
-  // To the bowl, a motif whose partner is retired has none, and so is its own mirror image.
-  partners: List<Motif> = List.filled_by(
-    names.written.size,
-    motif => names.find(mirrors.partner_of(names.written[motif])) else motif,
-  )
-
-  symmetry = Symmetry { partners, has_reflections: read_reflections(lines) }
+  symmetry = symmetry_of(names, mirrors, read_reflections(lines))
   apart = Set.of(lines_with(lines, :apart).map(line => line.pair(names)))
   Plan { bowl: Bowl { places, symmetry, apart }, names, retired, mirrors }
+}
+
+fn symmetry_of(names: Names, mirrors: Mirrors, has_reflections: Bool) -> Symmetry {
+  var partners = List<Motif>(), one_way = List<Motif>()
+  for motif, name in names.written {
+    partner = names.find(mirrors.partner_of(name))
+    partners.push(partner else motif)
+    if partner is none { one_way.push(motif) }
+  }
+
+  Symmetry { partners, has_reflections, one_way }
 }
 
 fn read_lines(text: Str) -> List<Line> {

@@ -23,9 +23,13 @@ pub fn design_number(bowl: Bowl, ring: Ring) -> i128 {
 }
 
 // A ring that's its own mirror image is one design whether reflections count or not, and the others
-// pair up. The rules have to cover their mirror images either way.
+// pair up. The rules have to cover their mirror images either way. No such ring has a motif whose
+// partner is retired.
 pub fn mirrored_count(bowl: Bowl) -> i128 {
-  2 * design_count(bowl) - rings_fixed_by_turns(bowl, Reader(bowl, clashes(bowl))) / bowl.places
+  var forbidden = clashes(bowl)
+  for motif in bowl.symmetry.one_way { forbidden.push([motif]) }
+  2 * count_without(bowl, forbidden)
+    - rings_fixed_by_turns(bowl, Reader(bowl, forbidden)) / bowl.places
 }
 
 fn clashes(bowl: Bowl) -> List<Run> {
@@ -161,8 +165,7 @@ test "the reference agrees with trying every ring" (sketch: Sketch, pick: u16) {
   designs = model.designs(bowl)
   expect design_count(bowl) == designs.size
   if bowl.symmetry.has_reflections {
-    expect mirrored_count(bowl)
-      == designs.count(ring => model.turns(ring).has(model.in_mirror(bowl, ring)))
+    expect mirrored_count(bowl) == designs.count(ring => model.is_own_mirror_image(bowl, ring))
   }
 
   if designs.is_empty() { return }

@@ -11,6 +11,10 @@ pub type Ring = List<Motif>
 pub data Symmetry {
   partners: List<Motif>,  // Each motif's mirror image, which may be itself.
   has_reflections: Bool,
+
+  // The motifs whose partners are retired. Each stands as its own partner when designs are
+  // compared, but a real mirror would show the retired one.
+  one_way: List<Motif> = [],
 } where every motif, partner in partners { partner < partners.size and partners[partner] == motif }
 
 pub fn Symmetry.mirror(self, motif: Motif) -> Motif { @partners[motif] }
@@ -122,7 +126,7 @@ pub fn unit_size(ring: [Motif]) -> Size {
 }
 
 pub spec fn Symmetry.is_own_mirror_image(self, ring: [Motif]) -> Bool {
-  is_rotation(@mirror_image(ring), ring)
+  is_rotation(@mirror_image(ring), ring) and every motif in ring { not @one_way.has(motif) }
 }
 
 // Whether each motif faces its partner across a line through this crossing. Two places face each
@@ -146,6 +150,7 @@ pub fn Symmetry.mirror_line(self, ring: [Motif]) -> Size? {
       and every earlier in 0..first { not @is_mirror_line(ring, earlier) }
   }
 
+  if @one_way.any(motif => ring.has(motif)) { return none }
   for crossing in 0..ring.size {
     if @has_mirror_line_at(ring, crossing) { return crossing }
   }
