@@ -17,6 +17,9 @@ pub data Card { number: Int, ring: Ring }
 
 pub data UnknownMotif { card_number: Int, name: Text }
 
+// A ring can't go on a new card, since it breaks a rule or these cards have its design, or both.
+pub data Unavailable { card_numbers: List<Int> }
+
 // Whether a file with these contents holds this ledger. A missing file holds an empty one.
 pub spec fn Ledger.is_saved_as(self, contents: [u8]?) -> Bool {
   if contents is some(saved) {
@@ -75,6 +78,15 @@ pub spec fn Ledger.is_first_of_its_design(self, plan: Plan, card: Card) -> Bool 
     if other.number < card.number
         and (@has_card(plan, other) or @has_retired_reflection(plan, other)) {
       not plan.bowl.symmetry.is_same_design(other.ring, card.ring)
+    }
+  }
+}
+
+// Whether no card in the ledger has this ring's design.
+pub spec fn Ledger.is_unused(self, plan: Plan, ring: [Motif]) -> Bool {
+  every card: Card {
+    if @has_card(plan, card) or @has_retired_reflection(plan, card) {
+      not plan.bowl.symmetry.is_same_design(card.ring, ring)
     }
   }
 }
@@ -317,9 +329,29 @@ pub fn Ledger.issue(
     }
   }
 
+  picked = picking.pick(plan.bowl, choice, @taken_rings(plan), wanted, edit rng)
+  @add_cards(plan, picked)
+}
+
+// Records a visitor's own ring as the next card, without turning it.
+pub fn Ledger.record(edit self, plan: Plan, ring: Ring) -> Card {
+  card_numbers = @cards_like(plan, ring)
+  if not card_numbers.is_empty() or not plan.bowl.is_design(ring) {
+    fail Unavailable { card_numbers }
+  }
+
+  @add_cards(plan, [ring])[0]
+}
+
+fn Ledger.add_cards(edit self, plan: Plan, picked: [Ring]) -> List<Card> {
+  proved require every ring in picked { plan.bowl.allows(ring) and @is_unused(plan, ring) }
+  proved require every at, ring in picked {
+    every earlier in 0..at { not plan.bowl.symmetry.is_same_design(picked[earlier], ring) }
+  }
+
+  claim result.map(card => card.ring) == picked and @has_issued(old @cards, plan, result)
+
   spec before = self
-  earlier = @taken_rings(plan)
-  picked = picking.pick(plan.bowl, choice, earlier, wanted, edit rng)
   cards = List.filled_by(picked.size, at => Card { number: @cards.size + at + 1, ring: picked[at] })
   @cards.append(picked.map(ring => plan.spell(ring)))
 
@@ -336,11 +368,11 @@ pub fn Ledger.issue(
     }
   }
 
-  // An earlier card is either an old one, which `pick` was given, or one that it has just picked.
+  // An earlier card is either an old one, or one of these.
   prove every other: Card {
     if @has_card(plan, other) or @has_retired_reflection(plan, other) {
       if other.number <= before.cards.size {
-        earlier.has(other.ring)
+        before.has_card(plan, other) or before.has_retired_reflection(plan, other)
       } else {
         other.ring == picked[other.number - before.cards.size - 1]
       }

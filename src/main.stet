@@ -10,7 +10,7 @@ import ./cards
 import ./catalog { Catalog }
 import ./census { Census }
 import ./choice { Choice }
-import ./ledger { Card, Ledger, UnknownMotif, are_known, is_issue }
+import ./ledger { Card, Ledger, Unavailable, UnknownMotif, are_known, is_issue }
 import ./picking { TooFewLeft, Unused }
 import ./plan { Plan }
 import ./report
@@ -48,6 +48,7 @@ data IssueOptions {
 
 data IdentifyOptions {
   ledger: cli.File?,  // also say which card has this design
+  record: Bool,       // add the ring to that ledger, as its next card
 }
 
 type Answer = yes | no
@@ -89,9 +90,10 @@ IssueOptions is cli.Cli {
 
 IdentifyOptions is cli.Cli { ledger as "--ledger FILE" }
 
-// Issuing cards is the only thing that changes a file.
-claim never uses files except [files.read, record_cards]
+// Only issuing cards and recording a ring change a file.
+claim never uses files except [files.read, record_cards, record_ring]
 claim never uses record_cards except [issue]
+claim never uses record_ring except [identify_and_record]
 
 // Only these draw cards, and each claims that they're in the ledger.
 claim never uses cards.draw except [issue, reprint]
@@ -312,6 +314,14 @@ fn find_cards(plan: Plan, file: cli.File, ring: Ring) -> List<Int> {
   ledger.cards_like(plan, ring) catch e { fail unknown_motif(e) }
 }
 
+fn print_ring(plan: Plan, ring: Ring) {
+  print(report.standard_form(plan, ring))
+  if plan.bowl.is_design(ring) {
+    catalog = Catalog(plan.bowl)
+    print("Design {catalog.number_of(ring)} of {catalog.total}\n")
+  }
+}
+
 fn identify(plan: Plan, ring: Ring, options: IdentifyOptions) {
   claim if succeeds and options.ledger is not none {
     last read_ledger returned ledger and are_known(plan, ledger.cards)
@@ -324,15 +334,42 @@ fn identify(plan: Plan, ring: Ring, options: IdentifyOptions) {
 
   // A bad ledger stops the command before anything is printed.
   numbers = if options.ledger is some(file) { find_cards(plan, file, ring) } else { none }
-  print(report.standard_form(plan, ring))
-  clash = plan.bowl.first_clash(ring)
-  if clash is none {
-    catalog = Catalog(plan.bowl)
-    print("Design {catalog.number_of(ring)} of {catalog.total}\n")
+  print_ring(plan, ring)
+  if numbers is some(found) { print(report.issued_as(found)) }
+  if plan.bowl.first_clash(ring) is some(place) {
+    fail Failure.refused(report.clash(plan, ring, place))
+  }
+}
+
+// The search for the ring's design and the save share one turn, so no run can take it in between.
+fn record_ring(plan: Plan, file: cli.File, ring: Ring) -> Card {
+  var recorded: Card? = none
+  io.update(file.path(), contents => {
+    saved = contents else fail io.error(file.path(), :missing)
+    var ledger = decode_ledger(file, saved)
+    recorded = ledger.record(plan, ring) catch UnknownMotif(unknown) { fail unknown_motif(unknown) }
+    ledger.encode()
+  }) catch io.Error(error) {
+    fail Failure.bad_input(error.unquoted())
   }
 
-  if numbers is some(found) { print(report.issued_as(found)) }
-  if clash is some(place) { fail Failure.refused(report.clash(plan, ring, place)) }
+  recorded else panic("the ledger was saved without its card")
+}
+
+fn identify_and_record(plan: Plan, ring: Ring, file: cli.File) {
+  card = record_ring(plan, file, ring) catch Unavailable(refusal) {
+    print_ring(plan, ring)
+    print(report.issued_as(refusal.card_numbers))
+    fail Failure.refused(report.not_recorded(plan, ring))
+  }
+
+  {
+    print_ring(plan, ring)
+    print("Recorded as card {card.number}.\n")
+  } catch failure {
+    io.print_error("bowl: the ring is in the ledger, as card {card.number}")
+    fail failure
+  }
 }
 
 fn run(command: Command) {
@@ -341,6 +378,12 @@ fn run(command: Command) {
     :list(plan, options) => list(read_plan(plan), options)
     :issue(plan, ledger, options) => issue(read_plan(plan), ledger, options)
     :reprint(plan, ledger, cards) => reprint(read_plan(plan), read_ledger(ledger), cards)
+    :identify(file, motifs, options) if options.record => {
+      ledger = options.ledger
+        else fail Failure.bad_input("--record needs --ledger, to say where to record the ring")
+      plan = read_plan(file)
+      identify_and_record(plan, read_ring(plan, motifs), ledger)
+    }
     :identify(file, motifs, options) => {
       plan = read_plan(file)
       identify(plan, read_ring(plan, motifs), options)

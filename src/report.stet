@@ -55,6 +55,16 @@ pub fn clash(plan: Plan, ring: Ring, place: Size) -> Text {
   "the ring breaks a neighbor rule, so it has no number: {pair}"
 }
 
+pub fn not_recorded(plan: Plan, ring: Ring) -> Text {
+  why: Text = if plan.bowl.first_clash(ring) is some(place) {
+    clash(plan, ring, place)
+  } else {
+    "the ring's design is already on a card"
+  }
+
+  "{why}. Nothing was recorded"
+}
+
 // Older cards may share a design, if they were issued while reflections counted as different.
 pub fn issued_as(card_numbers: [Int]) -> Text {
   if card_numbers.is_empty() { return "Not issued.\n" }

@@ -22,6 +22,13 @@ ring=$("$PROGRAM" list large.plan --from "$number" --limit 1 2> /dev/null | cut 
 grep -qx "Design $number of $(total_of large.plan)" identity
 grep -qx 'Issued as card 2.' identity
 
+# A visitor's own ring is recorded as it was typed, through a link to the ledger.
+ring=$(seq -s ' ' -f 'm%g' 30 -1 7)
+ln -s large.json link.json
+"$PROGRAM" identify large.plan "$ring $ring" --ledger link.json --record > identity
+grep -qx 'Recorded as card 3.' identity
+grep -qF "\"$ring $ring\"" large.json
+
 # Four runs share out all 5,204 designs, and none is left over or given twice.
 write_plan 8 5 > small.plan
 [ "$(total_of small.plan)" = 5204 ]
