@@ -335,12 +335,34 @@ pub fn Ledger.issue(
 
 // Records a visitor's own ring as the next card, without turning it.
 pub fn Ledger.record(edit self, plan: Plan, ring: Ring) -> Card {
+  claim succeeds
+    == (are_known(plan, old @cards) and plan.bowl.allows(ring) and (old self).is_unused(plan, ring))
+  claim if fails { @cards == old @cards }
+  claim if succeeds { are_understood(plan, old @cards) }
+  claim if succeeds {
+    result.ring == ring and @has_issued(old @cards, plan, [result])
+  }
+
+  // The card can't be read as any other ring, so `reprint` draws this one.
+  claim every card: Card {
+    if succeeds and card.number == result.number and @has_card(plan, card) { card.ring == ring }
+  }
+
   card_numbers = @cards_like(plan, ring)
   if not card_numbers.is_empty() or not plan.bowl.is_design(ring) {
     fail Unavailable { card_numbers }
   }
 
-  @add_cards(plan, [ring])[0]
+  added = @add_cards(plan, [ring])[0]
+  prove every card: Card {
+    if card.number == added.number and @has_card(plan, card) { card.ring == ring }
+  } by {
+    if card.number == added.number and @has_card(plan, card) {
+      spelling_is_unique(plan, @cards[added.number - 1], card.ring, ring)
+    }
+  }
+
+  added
 }
 
 fn Ledger.add_cards(edit self, plan: Plan, picked: [Ring]) -> List<Card> {

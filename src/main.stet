@@ -299,6 +299,8 @@ fn reprint(plan: Plan, ledger: Ledger, numbers: [Positive]) {
 }
 
 fn read_ring(plan: Plan, words: [Text]) -> Ring {
+  claim if succeeds { plan.is_spelling(words.join(" "), result) }
+
   ring = split_words(words.join(" "))
     .map(name => plan.find(name) else fail Failure.bad_input("'{name}' isn't a motif in the plan"))
   if ring.size != plan.bowl.places {
@@ -343,8 +345,24 @@ fn identify(plan: Plan, ring: Ring, options: IdentifyOptions) {
 
 // The search for the ring's design and the save share one turn, so no run can take it in between.
 fn record_ring(plan: Plan, file: cli.File, ring: Ring) -> Card {
+  claim never uses files except [io.update]
+  claim io.update.calls.size <= 1
+  claim if succeeds { io.update returned _ }
+  claim if succeeds {
+    last Ledger.record returned card and result == card and card.ring == ring
+  }
+
   var recorded: Card? = none
   io.update(file.path(), contents => {
+    // It adds just this ring, to a ledger that was already there.
+    claim if succeeds {
+      contents is not none
+        and last Ledger.record returned card
+        and recorded == card
+        and card.ring == ring
+        and is_issue(contents, result, plan, [card])
+    }
+
     saved = contents else fail io.error(file.path(), :missing)
     var ledger = decode_ledger(file, saved)
     recorded = ledger.record(plan, ring) catch UnknownMotif(unknown) { fail unknown_motif(unknown) }
@@ -357,6 +375,16 @@ fn record_ring(plan: Plan, file: cli.File, ring: Ring) -> Card {
 }
 
 fn identify_and_record(plan: Plan, ring: Ring, file: cli.File) {
+  // It gives a card's number only once the ring is saved under it.
+  claim before report.recorded_as(number) {
+    last record_ring returned card and card.number == number and card.ring == ring
+  }
+
+  claim if succeeds { report.recorded_as returned _ }
+
+  // A bad ledger stops the command before anything is printed.
+  claim if fails Failure.bad_input(_) { print never called }
+
   card = record_ring(plan, file, ring) catch Unavailable(refusal) {
     print_ring(plan, ring)
     print(report.issued_as(refusal.card_numbers))
@@ -365,7 +393,7 @@ fn identify_and_record(plan: Plan, ring: Ring, file: cli.File) {
 
   {
     print_ring(plan, ring)
-    print("Recorded as card {card.number}.\n")
+    print(report.recorded_as(card.number))
   } catch failure {
     io.print_error("bowl: the ring is in the ledger, as card {card.number}")
     fail failure
@@ -373,6 +401,15 @@ fn identify_and_record(plan: Plan, ring: Ring, file: cli.File) {
 }
 
 fn run(command: Command) {
+  claim before record_ring(_, _, ring) {
+    command is :identify(_, _, options)
+      and options.record
+      and last read_ring returned typed
+      and ring == typed
+  }
+
+  claim before record_cards(_, _, _, _) { command is :issue(_, _, _) }
+
   match command {
     :count(plan, options) => count(read_plan(plan), options)
     :list(plan, options) => list(read_plan(plan), options)

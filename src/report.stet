@@ -55,6 +55,8 @@ pub fn clash(plan: Plan, ring: Ring, place: Size) -> Text {
   "the ring breaks a neighbor rule, so it has no number: {pair}"
 }
 
+pub fn recorded_as(card_number: Int) -> Text { "Recorded as card {card_number}.\n" }
+
 pub fn not_recorded(plan: Plan, ring: Ring) -> Text {
   why: Text = if plan.bowl.first_clash(ring) is some(place) {
     clash(plan, ring, place)

@@ -152,6 +152,10 @@ pub fn Symmetry.mirror_line(self, ring: [Motif]) -> Size? {
 
   if @one_way.any(motif => ring.has(motif)) { return none }
   for crossing in 0..ring.size {
+    invariant every start in ring.size - crossing..ring.size {
+      ring != @mirror_image(ring)[start..] + @mirror_image(ring)[..start]
+    }
+
     if @has_mirror_line_at(ring, crossing) { return crossing }
   }
 
