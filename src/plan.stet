@@ -7,6 +7,7 @@ import ./words { has_words, is_word, join_words, split_words }
 pub type Plan { pub readonly bowl: Bowl, names: Names, retired: Names, mirrors: Mirrors }
   claim @names.written.size == @bowl.motif_count()
   claim @names.are_apart_from(@retired)
+  claim @mirrors.agree_with(@names, @bowl.symmetry)
 
 pub data PlanError { line_number: Int?, message: Text }
 
@@ -116,6 +117,48 @@ pub fn Plan.in_mirror(self, names: [Text]) -> List<Text> {
   names.reversed().map(name => @mirrors.partner_of(name))
 }
 
+// Whether a mirror on this crossing would show the same ring, going by all the 'mirror' lines.
+pub spec fn Plan.is_mirror_line(self, ring: [Motif], crossing: Int) -> Bool {
+  every a in 0..ring.size {
+    every b in 0..ring.size {
+      if a + b == crossing or a + b == crossing + ring.size {
+        @names.written.get(ring[a]) is some(name)
+          and @is_name_of(@mirrors.partner_of(name), ring[b])
+      }
+    }
+  }
+}
+
+// Returns where a mirror line first crosses the rim, in half places.
+pub fn Plan.mirror_line(self, ring: [Motif]) -> Size? {
+  claim if result is some(crossing) { @is_mirror_line(ring, crossing) }
+  claim every crossing in 0..(result else ring.size) { not @is_mirror_line(ring, crossing) }
+
+  prove every crossing in 0..ring.size {
+    if @is_mirror_line(ring, crossing) {
+      @bowl.symmetry.is_mirror_line(ring, crossing)
+        and every motif in ring { not @bowl.symmetry.one_way.has(motif) }
+    }
+  } by {
+    if @is_mirror_line(ring, crossing) { bowl_sees_mirror_line(self, ring, crossing) }
+  }
+
+  @bowl.symmetry.mirror_line(ring)
+}
+
+proof fn bowl_sees_mirror_line(plan: Plan, ring: [Motif], crossing: Int) {
+  require 0 <= crossing < ring.size, plan.is_mirror_line(ring, crossing)
+  claim plan.bowl.symmetry.is_mirror_line(ring, crossing)
+  claim every motif in ring { not plan.bowl.symmetry.one_way.has(motif) }
+
+  // Each motif faces its partner, so that can't be retired.
+  prove every place in 0..ring.size { not plan.bowl.symmetry.one_way.has(ring[place]) } by {
+    spec facing = if place <= crossing { crossing - place } else { crossing - place + ring.size }
+    prove plan.names.written.get(ring[place]) is some(name)
+      and plan.is_name_of(plan.mirrors.partner_of(name), ring[facing])
+  }
+}
+
 spec fn is_same_name(a: Str, b: Str) -> Bool {
   has_key(a) and has_key(b) and unicode.name_key(a) == unicode.name_key(b)
 }
@@ -157,6 +200,14 @@ fn Names.add(edit self, name: Str) -> Bool {
 type Mirrors { by_key: Map<Text, Text> = Map() }
 
 fn Mirrors.partner_of(self, name: Str) -> Text { @by_key.get(unicode.name_key(name)) else name }
+
+// Whether each motif has the partner that these lines give it, or is one-way if that's not in use.
+spec fn Mirrors.agree_with(self, names: Names, symmetry: Symmetry) -> Bool {
+  every motif, name in names.written {
+    names.find(@partner_of(name))
+      == if symmetry.one_way.has(motif) { none } else { symmetry.partners.get(motif) }
+  }
+}
 
 table Keyword | usage: Str {
   places      | "'places' takes one whole number, 1 or more"
@@ -203,6 +254,8 @@ pub fn parse(text: Str) -> Plan {
 }
 
 fn symmetry_of(names: Names, mirrors: Mirrors, has_reflections: Bool) -> Symmetry {
+  claim result.partners.size == names.written.size and mirrors.agree_with(names, result)
+
   var partners = List<Motif>(), one_way = List<Motif>()
   for motif, name in names.written {
     partner = names.find(mirrors.partner_of(name))

@@ -150,6 +150,10 @@ pub fn Symmetry.mirror_line(self, ring: [Motif]) -> Size? {
       and every earlier in 0..first { not @is_mirror_line(ring, earlier) }
   }
 
+  claim if result is none and every motif in ring { not @one_way.has(motif) } {
+    every crossing in 0..ring.size { not @is_mirror_line(ring, crossing) }
+  }
+
   if @one_way.any(motif => ring.has(motif)) { return none }
   for crossing in 0..ring.size {
     invariant every start in ring.size - crossing..ring.size {
