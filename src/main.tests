@@ -700,6 +700,18 @@ test "every command that reads the ledger stops at its first unknown name" (seed
       }
     }
 
+    // A mirror turns d into b.
+    views: List<Text> = if reflections == "same" {
+      ["a b c", "c b a", "a d c", "c d a"]
+    } else {
+      ["a b c"]
+    }
+
+    is_taken = cards.any(
+      card => card.size == 3
+        and views.any(view => (card + card).join(" ").lower_ascii().contains(view))
+    )
+
     for command in [
       "count plan --ledger ledger",
       "reprint plan ledger 1",
@@ -712,7 +724,7 @@ test "every command that reads the ledger stops at its first unknown name" (seed
         expect result.exit_code == 2 and result.stderr.starts_with(slip)
         expect result.stdout == "" and read_file("ledger") == saved
       } else {
-        expect result.exit_code == 0
+        expect result.exit_code == if is_taken and command.ends_with("--record") { 1 } else { 0 }
       }
     }
   })
