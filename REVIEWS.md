@@ -58,3 +58,81 @@ Each was seen on the built program. Most are deliberate, but could hurt a user.
 - Full and closed output, the largest option values, a byte order mark, CR LF, Chinese punctuation,
   and motifs named like options, numbers and keywords.
 - Times for 24 to 360 places, counting 1,000 places, 300 motifs, and 5,000 cards in one run.
+
+## 2027-01-08, at 926b50c
+
+A second review of the same code, looking where the first didn't. One small bug, of speed, on very
+large bowls. No wrong count, repeated design or card lost by the program. The first review's bug and
+gaps are still open.
+
+### Bug: `--mirror` makes a large bowl's cards many times slower than README.md says
+
+    sed 's/places 12/places 360/; /^reflections/d' examples/pond.plan > big.plan
+    ./bowl issue big.plan plain.json --new --seed 1
+    ./bowl issue big.plan mirror.json --new --seed 1 --mirror yes
+
+- **Right:** the second card in about 10 s. The first takes 7.6 s, and README.md says that "choosing
+  by symmetry can add about a third to a card's time", and that `--mirror` works with either
+  `reflections` line.
+- **Seen:** 107 s, which is 14 times as long. `--mirror no` takes twice as long. With 120 places, 30
+  cards take 34 s with `--mirror yes`, and 5.6 s without. With 240 places, `list --limit 1` takes
+  40 s with it, and 2 s without. All of this is with the default, `reflections different`. With 36
+  places and ten motifs a card takes 0.05 s, so an ordinary bowl isn't affected.
+
+### Gaps for the owner to decide
+
+Each was seen on the built program. They're numbered on from the first review's.
+
+7. **Retiring a motif can add a neighbor rule that nobody wrote,** the opposite of gap 3. Start with
+   this plan, and record `lotus fish-right bird-right` as card 1:
+
+       places 3
+       motifs lotus fish-left fish-right bird-left bird-right
+       mirror fish-left fish-right
+       mirror bird-left bird-right
+       reflections same
+       apart fish-right bird-left
+
+   Then retire `fish-left`, which is in neither the card nor the rule. `count` now says "Kept apart:
+   fish-right and bird-right (the mirror image of a rule)", though the rule's mirror image has
+   `fish-left`. `reprint` refuses card 1, and `identify` says that the bowl breaks a neighbor rule.
+   It follows from the ticket's choice to keep which rings are the same design.
+8. **An option given twice keeps only its last value, with no warning.** On the pond,
+   `issue --repeats 2 --repeats 3 --cards 30` uses up 30 of the few designs that go round 3 times,
+   and gives none that go round twice. `identify --ledger a.json --ledger b.json` says "Not issued."
+   of a ring that's in `a.json`.
+9. **A card with right-to-left names can show its ring counterclockwise.** README.md allows names in
+   any script. With `places 4` and `motifs דג גל ענן פרח`, the card's text has place 4 on the left
+   and place 2 on the right. Laid out by Unicode's bidirectional rules, as browsers and some
+   terminals do, they change sides, above "Stamp clockwise". Each name keeps its number, but a
+   visitor who copies the picture stamps the ring backward. That was seen by passing the card
+   through FriBidi, and not on a screen.
+10. **Saving an older copy over the ledger loses the newer cards, with no warning.** README.md asks
+    for edits by hand when a motif is renamed. If `issue` runs while the ledger is open in an editor,
+    saving can drop its cards. Their numbers are given out again, and their designs can be.
+11. **Exit 2 doesn't always mean that nothing was added.** If the disk fails at the very end of a
+    save, `issue` and `--record` say only "the system reported an error", though the card is in the
+    ledger. NOTES.md says that of a crash alone.
+12. **Stray words on a `motifs` line become motifs.** `motifs lotus, wave and cloud` has four,
+    `motifs lotus wave // two stamps` has five, and `motifs 莲花；云；鱼` has one. The top of `count`
+    gives their number, but not their names.
+
+### What was tried
+
+- 1,034 random plans of 16 to 64 places and up to 14 motifs, with rules so tight that a separate
+  model could list every design (up to 54,018). It compared the total, `list` from a random number
+  with each option, how many `issue` says are left, and issuing all of a small group. All agreed.
+- 1,000 ledgers, each through 25 edits of its plan: retiring and restoring motifs, and changing their
+  order, the places, the rules and `reflections`. Names were in several scripts and emoji, with case
+  and accents typed differently each time. Going by a real mirror, none of the 18,076 issued or
+  recorded cards repeated an earlier one or broke a rule.
+- An error or a kill at the steps of a save, on the built program, and six runs at once on a disk
+  with no locks. The ledger stayed whole, and no unsaved card was printed.
+- A ledger that's replaced or moved during `issue`, reached by a chain of links from other folders,
+  given as standard input, or has output sent into it. `reprint … >> LEDGER` damages it, and the
+  next run refuses it. Long and non-UTF-8 file names, and 14 odd pieces of JSON.
+- Options before and between operands, the pond plan cut at every byte, doubled and in UTF-16, and
+  cards of 1 to 5 and 24 places with wide names.
+- A ledger of 50,000 cards, on which `issue`, `count` and `--record` each took under 0.4 s. Plans
+  where no motif may touch itself: with 100 motifs, 12 places and `reflections same`, a card took 5 s
+  and `list` 26 s.
