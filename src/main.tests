@@ -591,6 +591,75 @@ test "a motif whose partner is retired is in neither of count's mirror columns" 
   })
 }
 
+test "retiring a motif adds no neighbor rule" with scenarios {
+  with_tool(() => {
+    write_file(
+      "plan",
+      """
+        places 3
+        motifs lotus fish-right bird-left bird-right
+        mirror fish-left fish-right
+        mirror bird-left bird-right
+        apart fish-right bird-left
+        reflections same
+        retired fish-left
+        """,
+    )
+    write_ledger([["lotus fish-right bird-right"]])
+    expect run_command("count plan").stdout.lines().filter(line => line.starts_with("Kept"))
+      == ["Kept apart: fish-right and bird-left"]
+    expect run_command("reprint plan ledger 1").exit_code == 0
+    expect run_command("identify plan --ledger ledger lotus fish-right bird-right") == printed("""
+      Standard form: lotus fish-right bird-right
+      That's your ring from place 1, read clockwise.
+      The pattern doesn't repeat.
+      Design 5 of 14
+      Issued as card 1.
+      """)
+  })
+}
+
+test "a card with a retired motif uses up its mirror image, and not that ring read backward"
+    with scenarios {
+  with_tool(() => {
+    write_file("plan", one_way_plan.replace("places 4", "places 3\nreflections same"))
+    write_ledger([["lotus wave fish-left"]])
+    expect run_command("identify plan --ledger ledger --record lotus wave fish-right")
+      == printed("""
+        Standard form: lotus wave fish-right
+        That's your ring from place 1, read clockwise.
+        The pattern doesn't repeat.
+        Design 5 of 11
+        Recorded as card 2.
+        """)
+    expect run_command("identify plan --ledger ledger fish-right wave lotus") == printed("""
+      Standard form: lotus fish-right wave
+      That's your ring from place 3, read clockwise.
+      The pattern doesn't repeat.
+      Design 6 of 11
+      Issued as card 1.
+      """)
+  })
+}
+
+test "the pond keeps all its other designs when a fish is retired" with scenarios {
+  with_tool(() => {
+    write_file(
+      "plan",
+      """
+        places 12
+        motifs lotus wave cloud fish-right
+        retired fish-left
+        mirror fish-left fish-right
+        apart lotus lotus
+        apart cloud fish-right
+        reflections same
+        """,
+    )
+    expect run_command("count plan").stdout.words().last() == "134,172"
+  })
+}
+
 test "a card for a real bowl has the reference's number, and is identified from any side" (
   seed: Int,
 ) with scenarios {
