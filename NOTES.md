@@ -2,10 +2,10 @@
 
 ## Open questions about the spec
 
-- **Should `--record` take a ring whose design is already on a card, or that breaks a neighbor
-  rule?** A recorded ring is a card like any other, so rules 1 and 2 say no, and it's refused.
-  `issue` can't give out either design today. But if an `apart` line is later removed, a ring that
-  it ruled out can be issued, unless it's recorded then.
+- **Is the ticket's count of 134,172 a slip?** That's for the pond with `fish-left` retired and
+  `apart cloud fish-right`. The ticket's rules give 133,674, and so does `count`. Trying every ring
+  agrees, and so does listing the whole pond and keeping the designs that don't need both fish. Any
+  other count would break rule 3, 16 or 17.
 
 ## Rules that must always hold
 
@@ -28,6 +28,10 @@
 14. A ring is said to have a mirror line only if a mirror would show the same ring, going by all of
     the plan's `mirror` lines.
 15. Without `--record`, `identify` changes no file.
+16. Moving a motif from `motifs` to `retired` never changes which rings of the other motifs are
+    allowed.
+17. Nor does it change which of those rings are the same design, or which cards `identify` names for
+    them.
 
 ## Other rules
 
@@ -50,9 +54,6 @@
 - `--new` keeps a ledger that already exists.
 - A card with a retired motif stays in the ledger. With `reflections same`, it uses up its mirror
   image, if today's motifs can stamp that. Otherwise it uses up nothing.
-- A ring with a motif whose partner is retired is never its own mirror image. But in deciding which
-  of today's rings are the same design, that motif has no partner. So with `reflections same`, a
-  ring of `lotus wave fish-right` is still the same design as `fish-right wave lotus`.
 - A card that no longer fits the plan can't be reprinted.
 - A crash after saving leaves cards recorded but not printed. They count as used.
 - `list` shows 50 designs unless `--limit` says otherwise.

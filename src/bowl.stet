@@ -11,21 +11,11 @@ pub data Bowl {
   apart: Set<(Motif, Motif)>,  // The pairs that should not touch, as the educator wrote them.
 }
 
-pub fn Bowl.motif_count(self) -> Size { @symmetry.partners.size }
+// Retired motifs aren't counted.
+pub fn Bowl.motif_count(self) -> Size { @symmetry.listed_count() }
 
 pub fn Bowl.with_reflections(self) -> Bowl {
   Bowl { ..self, symmetry: Symmetry { ..@symmetry, has_reflections: true } }
-}
-
-// Leaves out the rings that have a one-way motif, by letting it touch nothing. The motifs keep
-// their numbers, so the other rings keep their order.
-pub fn Bowl.without_one_way_motifs(self) -> Bowl {
-  var apart = copy @apart
-  for motif in @symmetry.one_way {
-    for other in 0..@motif_count() { _ = apart.add((motif, other)) }
-  }
-
-  Bowl { ..self, apart }
 }
 
 pub fn Bowl.is_written_apart(self, a: Motif, b: Motif) -> Bool {

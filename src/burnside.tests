@@ -7,6 +7,26 @@ test "the count matches trying every ring" (sketch: Sketch) {
   expect count(bowl) == "{model.designs(bowl).size}"
 }
 
+test "each term counts the allowed rings and their mirror images that it leaves unchanged" (
+  sketch: Sketch,
+) {
+  bowl = sketch.bowl()
+  rings = Set.of(model.designs(bowl).flat_map(design => model.views(bowl, design)))
+  for term in terms(bowl, RingGraph(bowl)) {
+    unchanged = rings.count(ring => {
+      (view, start) = match term.move {
+        :turn(order) => (ring, ring.size / order)
+        :reflect(:two_places) => (model.in_mirror(bowl, ring), 1)
+        :reflect(_) => (model.in_mirror(bowl, ring), 0)
+      }
+
+      view[start..] + view[..start] == ring
+    })
+
+    expect "{term.unchanged}" == "{unchanged}"
+  }
+}
+
 // These are the sequences A000031, A000029 and A027671 in the OEIS.
 test "the counts match the published numbers of necklaces and bracelets" {
   sizes = [1, 2, 3, 4, 5, 6, 7, 8, 9, 10]

@@ -7,7 +7,7 @@ test "a design's number is its position among all the designs" (sketch: Sketch, 
   bowl = sketch.bowl()
   catalog = Catalog(bowl)
   for index, design in model.designs(bowl) {
-    views = model.views(bowl, design)
+    views = model.stamped_views(bowl, design)
     expect "{catalog.number_of(views[view % views.size])}" == "{index + 1}"
   }
 }
@@ -39,7 +39,7 @@ test "numbers lead back to their designs on larger bowls" (sketch: Sketch, extra
 
   design = catalog.design(number)
   expect design.size == bowl.places and model.is_allowed(bowl, design)
-  expect model.views(bowl, design).all(view => design <= view)
+  expect model.stamped_views(bowl, design).all(view => design <= view)
   expect catalog.number_of(design) == number
 }
 
@@ -64,7 +64,7 @@ test "numbers lead to the reference's designs on real bowls" (seed: Int) {
 
   design = catalog.design(number)
   expect design.size == bowl.places and model.is_allowed(bowl, design)
-  expect model.views(bowl, design).min() == design
+  expect model.stamped_views(bowl, design).min() == design
   expect "{reference.design_number(bowl, design)}" == "{number}"
 }
 
@@ -80,7 +80,10 @@ fn patterned_ring(bowl: Bowl, edit rng: Rng) -> Ring {
   )
   var ring = List.filled_by(bowl.places, at => unit[at % unit.size])
   if rng.below(2) == 0 {
-    (image, shift) = (model.in_mirror(bowl, ring), rng.below(2))
+    // Where a mirror would show a retired motif, its partner is stamped.
+    image = model.in_mirror(bowl, ring)
+      .map(motif => if motif < count { motif } else { bowl.symmetry.partners[motif] })
+    shift = rng.below(2)
     for at in bowl.places / 2 + shift..bowl.places { ring[at] = image[at - shift] }
   }
 
@@ -138,5 +141,5 @@ test "a patterned ring is the first match at its own number on real bowls" (seed
   _ = Catalog(bowl).each_match(choice, from, 1, (number, design) => visited.push((number, design)))
   expect visited.size == 1
     and visited[0].0 == from
-    and model.views(bowl, ring).min() == visited[0].1
+    and model.stamped_views(bowl, ring).min() == visited[0].1
 }

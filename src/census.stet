@@ -78,7 +78,7 @@ fn count_mirrored_in_rows(bowl: Bowl, choice: Choice, floor: [Motif]) -> Nat {
 // it keeps the rule's mirror image, and has the same standard form whether reflections count or
 // not. So this can act as if they did.
 fn mirrored_units(bowl: Bowl, longest_unit: Places, floor: [Motif] = [0]) -> Map<Places, Nat> {
-  reflecting = bowl.with_reflections().without_one_way_motifs()
+  reflecting = bowl.with_reflections()
   reversible_units(RingGraph(reflecting, floor), unit_sizes(bowl.places, longest_unit))
 }
 
@@ -110,7 +110,7 @@ fn merge_reflections(groups: [Group], places: Places, by_unit: Map<Places, Nat>)
 }
 
 // Counts the units of each size that a reflection only turns, by averaging over just the
-// reflections. They're their own mirror image unless they have a one-way motif.
+// reflections.
 fn reversible_units(graph: RingGraph, sizes: [Places]) -> Map<Places, Nat> {
   without_repeats(sizes, size => burnside.average(burnside.reflection_terms(graph, size)))
 }

@@ -302,16 +302,13 @@ const stamps: List<Text> = [
   "莲花", "fish", "fish-left", "7", "Café", "云", "Card", "wave", "x", "crane",
 ]
 
-// The first `count` names are in use, and any others are retired.
-fn plan_text(bowl: Bowl, names: [Text], count: Size) -> Text {
+// If there are more motifs than names, the last ones get made-up names.
+fn plan_text(bowl: Bowl, given: [Text]) -> Text {
+  (count, names) = (bowl.motif_count(), given + given.map(name => "old-{name}"))
   var text = "places {bowl.places}\nmotifs {names[..count].join(" ")}\n"
-  for name in names[count..] { text.add("retired {name}\n") }
+  for name in names[count..bowl.symmetry.partners.size] { text.add("retired {name}\n") }
   for a, b in bowl.symmetry.partners {
     if a < b { text.add("mirror {names[a]} {names[b]}\n") }
-  }
-
-  for motif in bowl.symmetry.one_way {
-    text.add("retired old-{names[motif]}\nmirror old-{names[motif]} {names[motif]}\n")
   }
 
   for (a, b) in bowl.apart { text.add("apart {names[a]} {names[b]}\n") }
@@ -355,7 +352,8 @@ fn with_retired(bowl: Bowl, stamp_count: Size, edit rng: random.Rng) -> Bowl {
     if partners[other] == other and rng.below(4) > 0 { partners.swap(other, retired) }
   }
 
-  Bowl { ..bowl, symmetry: rings.Symmetry { ..bowl.symmetry, partners } }
+  retired_count = stamp_count - bowl.motif_count()
+  Bowl { ..bowl, symmetry: rings.Symmetry { ..bowl.symmetry, partners, retired_count } }
 }
 
 // Each day the educator may reorder, retire or bring back motifs, and change partners and rules.
@@ -368,15 +366,15 @@ test "printed cards are new designs with the right numbers, as the plan is edite
     for _ in 0..6 {
       rng.shuffle(edit names)
       places = if rng.below(6) == 0 { usual_places + 1 } else { usual_places }
-      bowl = model.drawn_bowl(2 + rng.below(3), places, edit rng)
-      every_stamp = with_retired(bowl, names.size, edit rng)
-      write_file("plan", plan_text(every_stamp, names, bowl.motif_count()))
+      drawn = model.drawn_bowl(2 + rng.below(3), places, edit rng)
+      bowl = with_retired(drawn, names.size, edit rng)
+      write_file("plan", plan_text(bowl, names))
 
       // A design is used if it looks like any visitor's bowl, whichever stamps that was made with.
       designs = model.designs(bowl)
       var unused = copy designs
       for card in given {
-        taken = model.views(every_stamp, ring_of(card, names))
+        taken = model.views(bowl, ring_of(card, names))
         unused.retain(design => not model.views(bowl, design).any(view => taken.has(view)))
       }
 
@@ -391,7 +389,7 @@ test "printed cards are new designs with the right numbers, as the plan is edite
         _ = unused.remove(unused.find(ring) else panic("a card isn't an unused design"))
         expect designs.find(ring).map(index => "{index + 1}") == card.design
         expect card.total == "{designs.size}" and card.repetition == repetition_of(ring)
-        expect card.mirror_line == model.mirror_line(every_stamp, ring)
+        expect card.mirror_line == model.mirror_line(bowl, ring)
         given.push(card.names)
       }
     }
@@ -472,20 +470,20 @@ test "issue gives exactly as many from a group as count shows" (seed: Int) with 
   with_tool(() => {
     var rng = random.new(seed)
     names = stamps[..4]
-    bowl = model.drawn_bowl(2 + rng.below(2), 1 + rng.below(6), edit rng)
-    every_stamp = with_retired(bowl, names.size, edit rng)
-    write_file("plan", plan_text(every_stamp, names, bowl.motif_count()))
+    drawn = model.drawn_bowl(2 + rng.below(2), 1 + rng.below(6), edit rng)
+    bowl = with_retired(drawn, names.size, edit rng)
+    write_file("plan", plan_text(bowl, names))
 
     // These may share a design, break a rule or have a retired motif.
     given = List.filled_by(rng.below(30), _ => List.filled_by(bowl.places, _ => Size(rng.below(4))))
-    taken = Set.of(given.flat_map(ring => model.views(every_stamp, ring)))
+    taken = Set.of(given.flat_map(ring => model.views(bowl, ring)))
     old_cards = given.map(ring => ring.map(motif => names[motif]))
     designs = model.designs(bowl)
     unused = designs.filter(design => not model.views(bowl, design).any(view => taken.has(view)))
 
     write_ledger(old_cards)
     for (choice, options, shown) in unused_cells(bowl) {
-      expected = unused.filter(design => model.matches(every_stamp, choice, design))
+      expected = unused.filter(design => model.matches(bowl, choice, design))
       expect shown == expected.size
 
       write_ledger(old_cards)
@@ -538,7 +536,7 @@ test "a motif whose partner is retired has no mirror line, while the plan pairs 
       Standard form: lotus wave fish-right wave
       That's your ring from place 3, read clockwise.
       The pattern doesn't repeat.
-      Design 11 of 21
+      Design 12 of 24
       """)
 
     write_file("plan", one_way_plan.replace("mirror fish-left fish-right", "reflections same"))
@@ -567,27 +565,37 @@ test "a motif whose partner is retired is in neither of count's mirror columns" 
     ])
     expect run_command("count plan --ledger ledger") == printed("""
       4 places, 3 motifs. Rotations and reflections count as the same design.
+      The first table includes mirror images that need a retired motif.
 
       Symmetry                   How many  Rings that each leaves unchanged
-      no turn                           1                                81
-      2-fold turn                       1                                 9
-      4-fold turn                       2                                 3
-      mirror through two places         2                                27
-      mirror through two gaps           2                                 9
-      Distinct designs: 168 / 8 = 21
+      no turn                           1                               146
+      2-fold turn                       1                                14
+      4-fold turn                       2                                 4
+      mirror through two places         2                                 8
+      mirror through two gaps           2                                 4
+      Distinct designs: 192 / 8 = 24
 
       Repeats    Designs  Own mirror image
-      no repeat       15                 3
+      no repeat       18                 3
       2 times          3                 1
       4 times          3                 2
-      total           21
+      total           24
 
       Unused     Designs  Own mirror image
-      no repeat       14                 2
+      no repeat       17                 2
       2 times          2                 1
       4 times          2                 2
-      total           18                 5
+      total           21                 5
       """)
+  })
+}
+
+test "count mentions retired motifs only if a reflection that counts needs one" with scenarios {
+  with_tool(() => {
+    rules = each("mirror a x", "reflections same", "reflections same\nmirror a b\nmirror x y")
+    write_file("plan", "places 3\nmotifs a b\nretired x y\n{rules}")
+    result = run_command("count plan")
+    expect result.exit_code == 0 and not result.stdout.contains("retired")
   })
 }
 
@@ -642,6 +650,7 @@ test "a card with a retired motif uses up its mirror image, and not that ring re
   })
 }
 
+// Of the whole pond's 948,796 designs, this many don't need both fish.
 test "the pond keeps all its other designs when a fish is retired" with scenarios {
   with_tool(() => {
     write_file(
@@ -656,7 +665,7 @@ test "the pond keeps all its other designs when a fish is retired" with scenario
         reflections same
         """,
     )
-    expect run_command("count plan").stdout.words().last() == "134,172"
+    expect run_command("count plan").stdout.words().last() == "133,674"
   })
 }
 
@@ -669,7 +678,7 @@ test "a card for a real bowl has the reference's number, and is identified from 
     bowl = model.real_bowl(edit rng)
     total = reference.design_count(bowl)
     if total == 0 { return }
-    write_file("plan", plan_text(bowl, stamps, bowl.motif_count()))
+    write_file("plan", plan_text(bowl, stamps))
     write_file("ledger", `{"cards":[]}`)
 
     card = issue_and_read(1, u8(rng.below(256)))[0]
@@ -679,7 +688,7 @@ test "a card for a real bowl has the reference's number, and is identified from 
     expect card.repetition == repetition_of(ring)
     expect card.mirror_line == model.mirror_line(bowl, ring)
 
-    view = rng.choice(model.views(bowl, ring)) else panic("a ring has a view")
+    view = rng.choice(model.stamped_views(bowl, ring)) else panic("a ring has a view")
     found =
       run_command("identify plan {view.map(motif => stamps[motif]).join(" ")} --ledger ledger")
     expect found.exit_code == 0
@@ -770,12 +779,7 @@ test "every command that reads the ledger stops at its first unknown name" (seed
     }
 
     // A mirror turns d into b.
-    views: List<Text> = if reflections == "same" {
-      ["a b c", "c b a", "a d c", "c d a"]
-    } else {
-      ["a b c"]
-    }
-
+    views: List<Text> = if reflections == "same" { ["a b c", "c d a"] } else { ["a b c"] }
     is_taken = cards.any(
       card => card.size == 3
         and views.any(view => (card + card).join(" ").lower_ascii().contains(view))
@@ -881,7 +885,7 @@ test "identify and reprint give the first mirror line, however a ring is turned"
   with_tool(() => {
     var rng = random.new(seed)
     bowl = sketch.bowl()
-    write_file("plan", plan_text(bowl, stamps, bowl.motif_count()))
+    write_file("plan", plan_text(bowl, stamps))
     without_rules = model.designs(Bowl { ..bowl, apart: Set() })
     design = rng.choice(without_rules.filter(ring => model.is_own_mirror_image(bowl, ring)))
     for ring in model.turns(design else return) {
@@ -945,19 +949,19 @@ test "identify names the cards that look like a ring, whatever the neighbor rule
   with_tool(() => {
     var rng = random.new(seed)
     names = stamps[..4]
-    bowl = model.drawn_bowl(2 + rng.below(2), 1 + rng.below(4), edit rng)
-    every_stamp = with_retired(bowl, names.size, edit rng)
+    drawn = model.drawn_bowl(2 + rng.below(2), 1 + rng.below(4), edit rng)
+    bowl = with_retired(drawn, names.size, edit rng)
     ring = List.filled_by(bowl.places, _ => Size(rng.below(bowl.motif_count())))
 
     var cards = List.filled_by(6, _ => List.filled_by(bowl.places, _ => Size(rng.below(4))))
-    views = model.views(every_stamp, ring)
+    views = model.views(bowl, ring)
     for _ in 0..rng.below(3) { cards.push(views[rng.below(views.size)]) }
     rng.shuffle(edit cards)
     write_ledger(cards.map(card => card.map(motif => names[motif])))
 
     var found = List<Text>()
     for index, card in cards {
-      taken = model.views(every_stamp, card)
+      taken = model.views(bowl, card)
       if model.views(bowl, ring).any(view => taken.has(view)) { found.push("card {index + 1}") }
     }
 
@@ -965,7 +969,7 @@ test "identify names the cards that look like a ring, whatever the neighbor rule
 
     // The ring breaks the last of these rules, where it closes.
     for apart in [Set<(Size, Size)>(), bowl.apart, Set.of([(ring[ring.size - 1], ring[0])])] {
-      write_file("plan", plan_text(Bowl { ..every_stamp, apart }, names, bowl.motif_count()))
+      write_file("plan", plan_text(Bowl { ..bowl, apart }, names))
       command = "identify plan {ring.map(motif => names[motif]).join(" ")}"
       alone = run_command(command)
       expect alone.exit_code == if model.is_allowed(Bowl { ..bowl, apart }, ring) { 0 } else { 1 }
@@ -1075,14 +1079,14 @@ test "just the allowed, unused rings are recorded, and issue gives the rest" (se
   with_tool(() => {
     var rng = random.new(seed)
     names = stamps[..4]
-    bowl = model.drawn_bowl(2 + rng.below(2), 1 + rng.below(5), edit rng)
-    every_stamp = with_retired(bowl, names.size, edit rng)
-    write_file("plan", plan_text(every_stamp, names, bowl.motif_count()))
+    drawn = model.drawn_bowl(2 + rng.below(2), 1 + rng.below(5), edit rng)
+    bowl = with_retired(drawn, names.size, edit rng)
+    write_file("plan", plan_text(bowl, names))
 
     // These may share a design, break a rule or have a retired motif.
     given = List.filled_by(rng.below(6), _ => List.filled_by(bowl.places, _ => Size(rng.below(4))))
     write_ledger(given.map(ring => ring.map(motif => names[motif])))
-    taken = Set.of(given.flat_map(ring => model.views(every_stamp, ring)))
+    taken = Set.of(given.flat_map(ring => model.views(bowl, ring)))
     var unused = model.designs(bowl)
       .filter(design => not model.views(bowl, design).any(view => taken.has(view)))
 
@@ -1108,7 +1112,7 @@ test "just the allowed, unused rings are recorded, and issue gives the rest" (se
       expect run_command(command).stdout.ends_with("Issued as card {number}.\n")
 
       card = read_cards(run_command("reprint plan ledger {number}").stdout)[0]
-      expect card.names == typed and card.mirror_line == model.mirror_line(every_stamp, ring)
+      expect card.names == typed and card.mirror_line == model.mirror_line(bowl, ring)
     }
 
     expect run_command("issue plan ledger -n {unused.size + 1}").exit_code == 1

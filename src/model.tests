@@ -30,11 +30,28 @@ pub fn Sketch.bowl(self) -> Bowl {
 
   one_way = unpaired(partners).filter(motif => @with_retired_partners.any(other => other == motif))
   max_places = [12, 12, 7, 6][count - 1]  // These give at most 4,096 rings.
-  Bowl {
+  bowl = Bowl {
     places: (@places - 1) % max_places + 1,
-    symmetry: Symmetry { partners, has_reflections: @has_reflections, one_way },
+    symmetry: Symmetry { partners, has_reflections: @has_reflections },
     apart: Set.of(@apart.map(((a, b)) => (Size(a % count), Size(b % count)))),
   }
+
+  with_retired_partners(bowl, one_way)
+}
+
+// Gives each of these motifs a new partner, which is retired.
+fn with_retired_partners(bowl: Bowl, motifs: [Size]) -> Bowl {
+  var partners = copy bowl.symmetry.partners
+  for motif in motifs {
+    partners[motif] = partners.size
+    partners.push(motif)
+  }
+
+  Bowl { ..bowl, symmetry: Symmetry { ..bowl.symmetry, partners, retired_count: motifs.size } }
+}
+
+pub fn listed_count(bowl: Bowl) -> Size {
+  bowl.symmetry.partners.size - bowl.symmetry.retired_count
 }
 
 fn unpaired(partners: [Size]) -> List<Size> { partners.filter(motif => partners[motif] == motif) }
@@ -43,9 +60,8 @@ fn unpaired(partners: [Size]) -> List<Size> { partners.filter(motif => partners[
 // neighbor rules. Some motifs may have retired partners.
 pub fn real_bowl(edit rng: Rng) -> Bowl {
   (count, places) = (5 + rng.below(6), 12 + rng.below(25))
-  var bowl = drawn_bowl(count, places, edit rng, at_least: 1)
-  bowl.symmetry.one_way = unpaired(bowl.symmetry.partners).filter(_ => rng.below(4) == 0)
-  bowl
+  bowl = drawn_bowl(count, places, edit rng, at_least: 1)
+  with_retired_partners(bowl, unpaired(bowl.symmetry.partners).filter(_ => rng.below(4) == 0))
 }
 
 // Draws the partners and the neighbor rules evenly, where generated parameters would lean toward
@@ -85,6 +101,11 @@ pub fn views(bowl: Bowl, ring: Ring) -> List<Ring> {
   }
 }
 
+// The views that today's motifs can stamp.
+pub fn stamped_views(bowl: Bowl, ring: Ring) -> List<Ring> {
+  views(bowl, ring).filter(view => view.all(motif => motif < listed_count(bowl)))
+}
+
 // Every neighboring pair is at the ends of some view.
 pub fn is_allowed(bowl: Bowl, ring: Ring) -> Bool {
   views(bowl, ring).all(view => {
@@ -95,7 +116,7 @@ pub fn is_allowed(bowl: Bowl, ring: Ring) -> Bool {
 
 // Returns the first ring of each design, in dictionary order.
 pub fn designs(bowl: Bowl) -> List<Ring> {
-  base = bowl.symmetry.partners.size
+  base = listed_count(bowl)
   var found = List<Ring>(), seen = Set<Ring>()
   for code in 0..base.pow(bowl.places) {
     ring = List.filled_by(bowl.places, at => Size(code / base.pow(bowl.places - 1 - at) % base))
@@ -116,15 +137,8 @@ pub fn plain_bowl(motif_count: Size, places: Size, has_reflections: Bool) -> Bow
 // A ring that repeats r times is unchanged by exactly r turns.
 pub fn repeats(ring: Ring) -> Int { turns(ring).count(turned => turned == ring) }
 
-// A real mirror shows retired partners too. They get numbers past those of the motifs in use.
-fn in_real_mirror(bowl: Bowl, ring: Ring) -> Ring {
-  (partners, one_way) = (bowl.symmetry.partners, bowl.symmetry.one_way)
-  ring.reversed()
-    .map(motif => if one_way.has(motif) { Size(partners.size + motif) } else { partners[motif] })
-}
-
 pub fn is_own_mirror_image(bowl: Bowl, ring: Ring) -> Bool {
-  turns(ring).has(in_real_mirror(bowl, ring))
+  turns(ring).has(in_mirror(bowl, ring))
 }
 
 // Walks right round the rim, and holds a mirror to each place and then to the gap after it.
@@ -132,8 +146,8 @@ pub fn mirror_line(bowl: Bowl, ring: Ring) -> Text? {
   from = turns(ring)
   for at in 0..ring.size {
     (next, closed) = ((at + 1) % ring.size, from[at] + [ring[at]])
-    if in_real_mirror(bowl, closed) == closed { return "Mirror line: through place {at + 1}." }
-    if in_real_mirror(bowl, from[next]) == from[next] {
+    if in_mirror(bowl, closed) == closed { return "Mirror line: through place {at + 1}." }
+    if in_mirror(bowl, from[next]) == from[next] {
       return "Mirror line: between places {at + 1} and {next + 1}."
     }
   }

@@ -13,7 +13,7 @@ test "picking in batches hands out every design exactly once" (sketch: Sketch, s
     expect pick(bowl, Choice {}, on_cards, left + 1, edit rng) fails TooFewLeft { left: nat(left) }
     for ring in pick(bowl, Choice {}, on_cards, wanted, edit rng) {
       given.push(ring)
-      on_cards.push(rng.choice(model.views(bowl, ring)) else panic("a ring has a view"))
+      on_cards.push(rng.choice(model.stamped_views(bowl, ring)) else panic("a ring has a view"))
     }
   }
 
@@ -50,7 +50,7 @@ test "each choice gives its unused designs and no others, whatever was chosen be
     for ring in pick(bowl, choice, on_cards, wanted, edit rng) {
       expect model.matches(bowl, choice, ring) and unused.has(ring)
       _ = unused.swap_remove(ring)
-      on_cards.push(rng.choice(model.views(bowl, ring)) else panic("a ring has a view"))
+      on_cards.push(rng.choice(model.stamped_views(bowl, ring)) else panic("a ring has a view"))
     }
   }
 }

@@ -7,7 +7,7 @@ import ./words { has_words, is_word, join_words, split_words }
 pub type Plan { pub readonly bowl: Bowl, names: Names, retired: Names, mirrors: Mirrors }
   claim @names.written.size == @bowl.motif_count()
   claim @names.are_apart_from(@retired)
-  claim @mirrors.agree_with(@names, @bowl.symmetry)
+  claim @mirrors.agree_with(@names, @retired, @bowl.symmetry)
 
 pub data PlanError { line_number: Int?, message: Text }
 
@@ -110,7 +110,7 @@ pub spec fn Plan.is_mirror_image(self, names: [Text], image: [Text]) -> Bool {
     and every at, name in image { name == @mirrors.partner_of(names[names.size - 1 - at]) }
 }
 
-// A ring's names as they'd look in a mirror. Unlike the bowl's symmetry, this knows retired motifs.
+// A ring's names as they'd look in a mirror.
 pub fn Plan.in_mirror(self, names: [Text]) -> List<Text> {
   claim @is_mirror_image(names, result)
 
@@ -119,11 +119,13 @@ pub fn Plan.in_mirror(self, names: [Text]) -> List<Text> {
 
 // Whether a mirror on this crossing would show the same ring, going by all the 'mirror' lines.
 pub spec fn Plan.is_mirror_line(self, ring: [Motif], crossing: Int) -> Bool {
+  known = @names.written + @retired.written
   every a in 0..ring.size {
     every b in 0..ring.size {
       if a + b == crossing or a + b == crossing + ring.size {
-        @names.written.get(ring[a]) is some(name)
-          and @is_name_of(@mirrors.partner_of(name), ring[b])
+        known.get(ring[a]) is some(name)
+          and known.get(ring[b]) is some(facing)
+          and is_same_name(@mirrors.partner_of(name), facing)
       }
     }
   }
@@ -134,29 +136,7 @@ pub fn Plan.mirror_line(self, ring: [Motif]) -> Size? {
   claim if result is some(crossing) { @is_mirror_line(ring, crossing) }
   claim every crossing in 0..(result else ring.size) { not @is_mirror_line(ring, crossing) }
 
-  prove every crossing in 0..ring.size {
-    if @is_mirror_line(ring, crossing) {
-      @bowl.symmetry.is_mirror_line(ring, crossing)
-        and every motif in ring { not @bowl.symmetry.one_way.has(motif) }
-    }
-  } by {
-    if @is_mirror_line(ring, crossing) { bowl_sees_mirror_line(self, ring, crossing) }
-  }
-
   @bowl.symmetry.mirror_line(ring)
-}
-
-proof fn bowl_sees_mirror_line(plan: Plan, ring: [Motif], crossing: Int) {
-  require 0 <= crossing < ring.size, plan.is_mirror_line(ring, crossing)
-  claim plan.bowl.symmetry.is_mirror_line(ring, crossing)
-  claim every motif in ring { not plan.bowl.symmetry.one_way.has(motif) }
-
-  // Each motif faces its partner, so that can't be retired.
-  prove every place in 0..ring.size { not plan.bowl.symmetry.one_way.has(ring[place]) } by {
-    spec facing = if place <= crossing { crossing - place } else { crossing - place + ring.size }
-    prove plan.names.written.get(ring[place]) is some(name)
-      and plan.is_name_of(plan.mirrors.partner_of(name), ring[facing])
-  }
 }
 
 spec fn is_same_name(a: Str, b: Str) -> Bool {
@@ -185,6 +165,12 @@ spec fn Names.are_apart_from(self, other: Names) -> Bool {
 
 fn Names.find(self, name: Str) -> Motif? { @by_key.get(unicode.name_key(name)) }
 
+// Finds a listed or a retired motif.
+fn find_known(in_use: Names, retired: Names, name: Str) -> Motif? {
+  if in_use.find(name) is some(motif) { return motif }
+  in_use.written.size + (try retired.find(name))
+}
+
 // Returns false if the name is already there.
 fn Names.add(edit self, name: Str) -> Bool {
   proved require is_name(name)
@@ -201,11 +187,11 @@ type Mirrors { by_key: Map<Text, Text> = Map() }
 
 fn Mirrors.partner_of(self, name: Str) -> Text { @by_key.get(unicode.name_key(name)) else name }
 
-// Whether each motif has the partner that these lines give it, or is one-way if that's not in use.
-spec fn Mirrors.agree_with(self, names: Names, symmetry: Symmetry) -> Bool {
-  every motif, name in names.written {
-    names.find(@partner_of(name))
-      == if symmetry.one_way.has(motif) { none } else { symmetry.partners.get(motif) }
+// Whether each motif has the partner that these lines give it, retired or not.
+spec fn Mirrors.agree_with(self, in_use: Names, retired: Names, symmetry: Symmetry) -> Bool {
+  known = in_use.written + retired.written
+  symmetry.partners.size == known.size and every motif, name in known {
+    find_known(in_use, retired, @partner_of(name)) == symmetry.partners[motif]
   }
 }
 
@@ -248,22 +234,20 @@ pub fn parse(text: Str) -> Plan {
   places = read_places(lines)
   retired = read_retired(lines, names)
   mirrors = read_mirrors(lines, names, retired)
-  symmetry = symmetry_of(names, mirrors, read_reflections(lines))
+  symmetry = symmetry_of(names, retired, mirrors, read_reflections(lines))
   apart = Set.of(lines_with(lines, :apart).map(line => line.pair(names)))
   Plan { bowl: Bowl { places, symmetry, apart }, names, retired, mirrors }
 }
 
-fn symmetry_of(names: Names, mirrors: Mirrors, has_reflections: Bool) -> Symmetry {
-  claim result.partners.size == names.written.size and mirrors.agree_with(names, result)
+fn symmetry_of(in_use: Names, retired: Names, mirrors: Mirrors, has_reflections: Bool) -> Symmetry {
+  claim result.listed_count() == in_use.written.size and mirrors.agree_with(in_use, retired, result)
 
-  var partners = List<Motif>(), one_way = List<Motif>()
-  for motif, name in names.written {
-    partner = names.find(mirrors.partner_of(name))
-    partners.push(partner else motif)
-    if partner is none { one_way.push(motif) }
-  }
+  partners = (in_use.written + retired.written).map(name => {
+    find_known(in_use, retired, mirrors.partner_of(name))
+      else panic("a partner is listed or retired")
+  })
 
-  Symmetry { partners, has_reflections, one_way }
+  Symmetry { partners, has_reflections, retired_count: retired.written.size }
 }
 
 fn read_lines(text: Str) -> List<Line> {

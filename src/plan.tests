@@ -96,8 +96,8 @@ test "a name may be retired twice, and is no longer found" {
   expect not plan.is_retired("a") and not plan.is_retired("c")
 }
 
-test "a retired motif keeps its partner, which is one-way to the bowl" {
+test "a retired motif keeps its partner, and is numbered after the listed ones" {
   plan = parse("places 2\nmotifs a b c\nretired d\nmirror a D\nmirror b c")
   expect plan.in_mirror(["A", "b", "d", "x"]) == ["x", "a", "c", "d"]
-  expect plan.bowl.symmetry.partners == [0, 2, 1] and plan.bowl.symmetry.one_way == [0]
+  expect plan.bowl.symmetry.partners == [3, 2, 1, 0] and plan.bowl.motif_count() == 3
 }

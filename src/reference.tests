@@ -10,10 +10,10 @@ type Run = List<Motif>
 
 pub fn design_count(bowl: Bowl) -> i128 { count_without(bowl, clashes(bowl)) }
 
-// A design comes before this one if any view of it starts as the standard form does, and then has
-// a lower motif.
+// A design comes before this one if it can be stamped so that it starts as the standard form does,
+// and then has a lower motif.
 pub fn design_number(bowl: Bowl, ring: Ring) -> i128 {
-  form = model.views(bowl, ring).min() else panic("a ring has a view")
+  form = model.stamped_views(bowl, ring).min() else panic("a ring has a view")
   var forbidden = clashes(bowl)
   for at, motif in form {
     for lower in 0..motif { forbidden.push(form[..at] + [lower]) }
@@ -26,26 +26,48 @@ pub fn design_number(bowl: Bowl, ring: Ring) -> i128 {
 // pair up. The rules have to cover their mirror images either way. No such ring has a motif whose
 // partner is retired.
 pub fn mirrored_count(bowl: Bowl) -> i128 {
-  var forbidden = clashes(bowl)
-  for motif in bowl.symmetry.one_way { forbidden.push([motif]) }
-  2 * count_without(bowl, forbidden)
-    - rings_fixed_by_turns(bowl, Reader(bowl, forbidden)) / bowl.places
+  reader = two_way_reader(bowl, clashes(bowl))
+  2 * count_two_way(bowl, reader) - count_rotations(bowl, reader)
 }
 
 fn clashes(bowl: Bowl) -> List<Run> {
   var runs = List<Run>()
   for (a, b) in bowl.apart { runs.append([[a, b], [b, a]]) }
-  runs
+  if bowl.symmetry.has_reflections { with_images(bowl, runs) } else { runs }
 }
 
-fn count_without(bowl: Bowl, forbidden: [Run]) -> i128 {
-  reader = Reader(bowl, forbidden)
-  var fixed = rings_fixed_by_turns(bowl, reader), symmetries = bowl.places
-  if bowl.symmetry.has_reflections {
-    fixed += rings_fixed_by_mirrors(bowl, reader)
-    symmetries *= 2
-  }
+fn with_images(bowl: Bowl, runs: [Run]) -> List<Run> {
+  runs + runs.map(run => model.in_mirror(bowl, run))
+}
 
+// The motifs whose partners are retired, each as a run of one.
+fn one_way_runs(bowl: Bowl) -> List<Run> {
+  bowl.symmetry.partners[model.listed_count(bowl)..].map(motif => List.filled(1, motif))
+}
+
+// Reflections merge only the designs that have no motif whose partner is retired.
+fn count_without(bowl: Bowl, forbidden: [Run]) -> i128 {
+  all = count_rotations(bowl, Reader(bowl, forbidden))
+  if not bowl.symmetry.has_reflections { return all }
+  one_way = all - count_rotations(bowl, Reader(bowl, forbidden + one_way_runs(bowl)))
+  one_way + count_two_way(bowl, two_way_reader(bowl, forbidden))
+}
+
+// Passes the rings that can be stamped both ways round, with no forbidden run either way.
+fn two_way_reader(bowl: Bowl, forbidden: [Run]) -> Reader {
+  Reader(bowl, with_images(bowl, forbidden) + one_way_runs(bowl))
+}
+
+fn count_rotations(bowl: Bowl, reader: Reader) -> i128 {
+  average(rings_fixed_by_turns(bowl, reader), bowl.places)
+}
+
+fn count_two_way(bowl: Bowl, reader: Reader) -> i128 {
+  fixed = rings_fixed_by_turns(bowl, reader) + rings_fixed_by_mirrors(bowl, reader)
+  average(fixed, 2 * bowl.places)
+}
+
+fn average(fixed: i128, symmetries: Int) -> i128 {
   expect fixed % symmetries == 0
   fixed / symmetries
 }
@@ -66,7 +88,7 @@ fn rings_fixed_by_turns(bowl: Bowl, reader: Reader) -> i128 {
 // A ring that a mirror leaves unchanged grows outward from the mirror line, by a motif on one side
 // and its partner on the other. A motif on the line is its own partner.
 fn rings_fixed_by_mirrors(bowl: Bowl, reader: Reader) -> i128 {
-  (places, partners) = (bowl.places, bowl.symmetry.partners)
+  (places, partners) = (bowl.places, bowl.symmetry.partners[..model.listed_count(bowl)])
   var from_gap = reader.empty_run()
   var from_place = reader.followed_by(from_gap, motif => partners[motif] == motif)
   for _ in 0..(places - 1) / 2 { from_place = reader.surrounded(from_place, partners) }
@@ -81,18 +103,13 @@ fn rings_fixed_by_mirrors(bowl: Bowl, reader: Reader) -> i128 {
 // `next[state][motif]` is none if that motif finishes one.
 data Reader { next: List<List<Size?>> }
 
-fn Reader.new(bowl: Bowl, written: [Run]) -> Reader {
-  var forbidden = copy written
-  if bowl.symmetry.has_reflections {
-    forbidden.append(written.map(run => model.in_mirror(bowl, run)))
-  }
-
+fn Reader.new(bowl: Bowl, forbidden: [Run]) -> Reader {
   var states: List<List<Run>> = [[]], numbers = Map<List<Run>, Size>(), next = List<List<Size?>>()
   numbers[states[0]] = 0
   while next.size < states.size {
     open = states[next.size] + forbidden
     var row = List<Size?>()
-    for motif in 0..bowl.symmetry.partners.size {
+    for motif in 0..model.listed_count(bowl) {
       var endings = open.filter(run => run[0] == motif).map(run => copy run[1..]).sorted()
       endings.dedup()
       if endings.any(ending => ending.is_empty()) {
@@ -150,6 +167,7 @@ fn Reader.surrounded(self, runs: Runs, partners: [Motif]) -> Runs {
   var longer = @no_runs()
   for start, steps in @next {
     for motif, partner in partners {
+      if partner >= steps.size { continue }  // It's retired.
       from = steps[partner] else continue
       for to, count in runs.counts[from] {
         if count > 0 and @next[to][motif] is some(end) { longer.counts[start][end] += count }

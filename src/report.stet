@@ -93,6 +93,10 @@ fn rules_section(plan: Plan) -> Text {
     }
   }
 
+  if bowl.symmetry.has_retired_reflections() {
+    text.add("The first table includes mirror images that need a retired motif.\n")
+  }
+
   text
 }
 

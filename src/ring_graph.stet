@@ -37,10 +37,19 @@ data State {
   backward: Size,  // The same, for reading the mirror image from the other side. It's 0 if unused.
 }
 
+// Which rings a graph's walks are, and whether their mirror images are held to the floor too. A
+// ring with a one-way motif is only ever read clockwise, so no graph has both.
+table Scope         | has_one_way: Bool | reads_mirror: Bool {
+  all_clockwise     | true              | false
+  two_way_clockwise | false             | false
+  two_way_mirrored  | false             | true
+}
+
 pub type RingGraph {
   bowl: read Bowl,
   floor: Floor,
-  stand_ins: List<Motif>,
+  scope: Scope,
+  stand_ins: List<Motif> = [],
   states: List<State> = [],
   nodes: Map<State, Node> = Map(),
   graph: Graph = Graph { edges: [] },
@@ -51,22 +60,45 @@ pub type RingGraph {
 
 // No design comes before the first motif, so by default none is left out.
 pub fn RingGraph.new(bowl: Bowl, floor: [Motif] = [0]) -> RingGraph {
-  var built = RingGraph { bowl, floor: Floor { word: copy floor }, stand_ins: stand_ins(bowl) }
+  scope: Scope = if bowl.symmetry.has_reflections { :two_way_mirrored } else { :all_clockwise }
+  build(bowl, Floor { word: copy floor }, scope)
+}
+
+fn build(bowl: Bowl, take floor: Floor, scope: Scope) -> RingGraph {
+  var built = RingGraph { bowl, floor, scope }
+  built.add_stand_ins()
   built.add_hubs()
-  if bowl.symmetry.has_reflections { built.add_mirror_starts() }
+  if scope.reads_mirror { built.add_mirror_starts() }
   built.add_edges()
   built
 }
 
-// Returns how many rings there are of each size up to `places`, counting every rotation.
+// Returns how many rings there are of each size up to `places`, counting every rotation. If
+// reflections are the same design, it counts every mirror image too, even one that can't be
+// stamped, since Burnside's lemma needs every view of a design.
 pub fn RingGraph.rings_by_size(self, places: Places) -> List<Nat> {
+  var counts = @closed_walks(places)
+  if not @bowl.symmetry.has_retired_reflections() { return counts }
+
+  // Each ring with a one-way motif counts once for itself, and once for its mirror image.
+  all = build(@bowl, @floor, :all_clockwise).closed_walks(places)
+  two_way = build(@bowl, @floor, :two_way_clockwise).closed_walks(places)
+  for size in 0..=places {
+    one_way = all[size].checked_sub(two_way[size]) else panic("fewer motifs made more rings")
+    counts[size] = counts[size].add(one_way).add(one_way)
+  }
+
+  counts
+}
+
+fn RingGraph.closed_walks(self, places: Places) -> List<Nat> {
   @graph.closed_walks(@hub_count, places)
 }
 
 // Returns how many rings a mirror line leaves unchanged. Such a ring is fixed by the half that runs
 // from one end of the line to the other, so this counts those halves.
 pub fn RingGraph.mirrored_rings(self, places: Places, axis: Axis) -> Nat {
-  require @bowl.symmetry.has_reflections
+  require @scope.reads_mirror
   require (places % 2 == 1) == (axis == :place_and_gap)
 
   starts = match axis.start {
@@ -84,16 +116,22 @@ pub fn RingGraph.mirrored_rings(self, places: Places, axis: Axis) -> Nat {
   total
 }
 
-// Returns, for each motif, the first that may touch just the same motifs. A state only needs to
-// know that one, so a large set of stamps with few rules still makes a small graph.
-fn stand_ins(bowl: Bowl) -> List<Motif> {
-  var first_with = Map<List<Bool>, Motif>(), found = List<Motif>()
-  for motif in 0..bowl.motif_count() {
-    neighbors = List.filled_by(bowl.motif_count(), other => bowl.may_touch(motif, other))
-    found.push(first_with.get_or_insert(neighbors, motif))
-  }
+// A motif is left out of the graph's rings by letting it touch nothing. The motifs keep their
+// numbers, so the other rings keep their order.
+fn RingGraph.may_touch(self, a: Motif, b: Motif) -> Bool {
+  is_left_out =
+    not @scope.has_one_way and (@bowl.symmetry.is_one_way(a) or @bowl.symmetry.is_one_way(b))
+  not is_left_out and @bowl.may_touch(a, b)
+}
 
-  found
+// Finds, for each motif, the first that may touch just the same motifs. A state only needs to know
+// that one, so a large set of stamps with few rules still makes a small graph.
+fn RingGraph.add_stand_ins(edit self) {
+  var first_with = Map<List<Bool>, Motif>()
+  for motif in 0..@bowl.motif_count() {
+    neighbors = List.filled_by(@bowl.motif_count(), other => @may_touch(motif, other))
+    @stand_ins.push(first_with.get_or_insert(neighbors, motif))
+  }
 }
 
 fn RingGraph.node(edit self, exact: State) -> Node {
@@ -138,14 +176,15 @@ fn RingGraph.add_mirror_starts(edit self) {
 fn RingGraph.ways_to_end(self, crossing: Crossing, state: State) -> Size {
   match crossing {
     :gap => {
-      touches_image = @bowl.may_touch(state.last, @bowl.symmetry.mirror(state.last))
+      touches_image = @may_touch(state.last, @bowl.symmetry.mirror(state.last))
       if touches_image and state.forward == state.backward { 1 } else { 0 }
     }
     :place => {
       var ways = 0
-      for motif, image in @bowl.symmetry.partners {
+      for motif in 0..@bowl.motif_count() {
+        image = @bowl.symmetry.mirror(motif)
         fits = image == motif and @floor.read(state.forward, motif) == state.backward
-        if fits and @bowl.may_touch(state.last, motif) { ways += 1 }
+        if fits and @may_touch(state.last, motif) { ways += 1 }
       }
 
       ways
@@ -170,8 +209,8 @@ fn RingGraph.add_edges(edit self) {
 // to. Only the right guesses lead round to the start again.
 fn RingGraph.next_states(self, state: State, motif: Motif) -> List<State> {
   forward = @floor.read(state.forward, motif) else return []
-  if not @bowl.may_touch(state.last, motif) { return [] }
-  if not @bowl.symmetry.has_reflections { return [State { last: motif, forward, backward: 0 }] }
+  if not @may_touch(state.last, motif) { return [] }
+  if not @scope.reads_mirror { return [State { last: motif, forward, backward: 0 }] }
 
   image = @bowl.symmetry.mirror(motif)
   (low, high) = if state.backward == 0 {

@@ -1,7 +1,7 @@
 // Rings of motifs, and when two of them are the same design.
 
 // A motif's position in the plan's list, which is also its place in the alphabet for standard
-// forms.
+// forms. The retired motifs come after the listed ones.
 pub type Motif = Size
 
 // The motifs around a rim, clockwise.
@@ -11,13 +11,26 @@ pub type Ring = List<Motif>
 pub data Symmetry {
   partners: List<Motif>,  // Each motif's mirror image, which may be itself.
   has_reflections: Bool,
-
-  // The motifs whose partners are retired. Each stands as its own partner when designs are
-  // compared, but a real mirror would show the retired one.
-  one_way: List<Motif> = [],
-} where every motif, partner in partners { partner < partners.size and partners[partner] == motif }
+  retired_count: Size = 0,  // The last so many motifs can't be stamped, but a mirror can show them.
+}
+  where retired_count <= partners.size,
+    every motif, partner in partners { partner < partners.size and partners[partner] == motif }
 
 pub fn Symmetry.mirror(self, motif: Motif) -> Motif { @partners[motif] }
+
+pub fn Symmetry.listed_count(self) -> Size { @partners.size - @retired_count }
+
+// A one-way motif has a retired partner, so its rings' mirror images can't be stamped.
+pub fn Symmetry.is_one_way(self, motif: Motif) -> Bool { @mirror(motif) >= @listed_count() }
+
+// Whether reflections count as the same design, and some of them need a retired motif.
+pub fn Symmetry.has_retired_reflections(self) -> Bool {
+  @has_reflections and @partners[..@listed_count()].any(partner => partner >= @listed_count())
+}
+
+pub spec fn Symmetry.can_stamp(self, ring: [Motif]) -> Bool {
+  every motif in ring { motif < @listed_count() }
+}
 
 // Whether `b` is what one reads by starting somewhere on `a`.
 pub spec fn is_rotation(a: [Motif], b: [Motif]) -> Bool {
@@ -33,11 +46,20 @@ pub spec fn Symmetry.is_same_design(self, a: [Motif], b: [Motif]) -> Bool {
   is_rotation(a, b) or (@has_reflections and is_rotation(@mirror_image(a), b))
 }
 
-// Of all the rings that are the same design, the standard form is the first in dictionary order.
+// Of all the rings that are the same design, the standard form is the first in dictionary order,
+// except that a ring that can be stamped comes before any that can't.
 pub spec fn Symmetry.is_standard_form(self, ring: [Motif], form: [Motif]) -> Bool {
   @is_same_design(ring, form) and every other: Ring {
-    if @is_same_design(ring, other) { form <= other }
+    if @is_same_design(ring, other) {
+      if @can_stamp(form) == @can_stamp(other) { form <= other } else { @can_stamp(form) }
+    }
   }
+}
+
+fn Symmetry.has_retired_motif(self, ring: [Motif]) -> Bool {
+  claim result == not @can_stamp(ring)
+
+  ring.any(motif => motif >= @listed_count())
 }
 
 fn rotated(ring: [Motif], start: Size) -> Ring {
@@ -74,7 +96,9 @@ pub fn Symmetry.standard_form(self, ring: [Motif]) -> Ring {
   forward = least_rotation(ring)
   if not @has_reflections { return forward }
   backward = least_rotation(@reflected(ring))
-  if backward < forward { backward } else { forward }
+  is_mirrored =
+    (@has_retired_motif(backward), backward[..]) < (@has_retired_motif(forward), forward[..])
+  if is_mirrored { backward } else { forward }
 }
 
 // A mirrored reading goes counterclockwise from its start, which counts from 0.
@@ -126,7 +150,7 @@ pub fn unit_size(ring: [Motif]) -> Size {
 }
 
 pub spec fn Symmetry.is_own_mirror_image(self, ring: [Motif]) -> Bool {
-  is_rotation(@mirror_image(ring), ring) and every motif in ring { not @one_way.has(motif) }
+  is_rotation(@mirror_image(ring), ring)
 }
 
 // Whether each motif faces its partner across a line through this crossing. Two places face each
@@ -150,11 +174,10 @@ pub fn Symmetry.mirror_line(self, ring: [Motif]) -> Size? {
       and every earlier in 0..first { not @is_mirror_line(ring, earlier) }
   }
 
-  claim if result is none and every motif in ring { not @one_way.has(motif) } {
+  claim if result is none {
     every crossing in 0..ring.size { not @is_mirror_line(ring, crossing) }
   }
 
-  if @one_way.any(motif => ring.has(motif)) { return none }
   for crossing in 0..ring.size {
     invariant every start in ring.size - crossing..ring.size {
       ring != @mirror_image(ring)[start..] + @mirror_image(ring)[..start]
