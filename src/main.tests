@@ -599,6 +599,47 @@ test "count mentions retired motifs only if a reflection that counts needs one" 
   })
 }
 
+test "a rule about a retired motif still covers its mirror image" with scenarios {
+  with_tool(() => {
+    rules = """
+      places 3
+      motifs wave cloud fish-right
+      mirror fish-left fish-right
+      apart cloud fish-left
+      retired fish-left
+      """
+    write_file("plan", "{rules}\nreflections same")
+    result = run_command("identify plan cloud fish-right wave")
+    expect result.exit_code == 1 and result.stderr.contains("touches")
+    expect result.stdout == """
+      Standard form: wave cloud fish-right
+      That's your ring from place 3, read clockwise.
+      The pattern doesn't repeat.
+
+      """
+    expect run_command("count plan") == printed("""
+      3 places, 3 motifs. Rotations and reflections count as the same design.
+      Kept apart: cloud and fish-right (the mirror image of a rule)
+      The first table includes mirror images that need a retired motif.
+
+      Symmetry                          How many  Rings that each leaves unchanged
+      no turn                                  1                                22
+      3-fold turn                              2                                 4
+      mirror through a place and a gap         3                                 4
+      Distinct designs: 42 / 6 = 7
+
+      Repeats    Designs  Own mirror image
+      no repeat        4                 2
+      3 times          3                 2
+      total            7
+      """)
+
+    write_file("plan", "{rules}\nreflections different")
+    counts = run_command("count plan").stdout
+    expect not counts.contains("Kept apart") and counts.words().last() == "11"
+  })
+}
+
 test "retiring a motif adds no neighbor rule" with scenarios {
   with_tool(() => {
     write_file(
