@@ -7,7 +7,7 @@ import ./plan { Plan, parse }
 import ./rings { Ring }
 
 // The plan's lines, apart from 'motifs' and 'retired'.
-fn drawn_rules(places: Int, names: [Text], listed: [Text], edit rng: Rng) -> Text {
+fn drawn_rules(places: Int, names: [Text], edit rng: Rng) -> Text {
   var text = "places {places}\n", order = copy names
   if rng.below(4) > 0 { text.add("reflections same\n") }
   rng.shuffle(edit order)
@@ -16,7 +16,7 @@ fn drawn_rules(places: Int, names: [Text], listed: [Text], edit rng: Rng) -> Tex
   }
 
   for _ in 0..rng.below(4) {
-    text.add("apart {listed[rng.below(listed.size)]} {listed[rng.below(listed.size)]}\n")
+    text.add("apart {names[rng.below(names.size)]} {names[rng.below(names.size)]}\n")
   }
 
   text
@@ -41,7 +41,7 @@ test "retiring motifs changes nothing about the rings of the others" (seed: Int)
   retired = List.filled_by(1 + rng.below(3), _ => names[rng.below(names.size)])
   listed = names.filter(name => not retired.has(name))
   places = 1 + rng.below(3)
-  rules = drawn_rules(places, names, listed, edit rng)
+  rules = drawn_rules(places, names, edit rng)
   before = parse("{rules}motifs {names.join(" ")}")
   after = parse("{rules}motifs {listed.join(" ")}\nretired {retired.join(" ")}")
 
