@@ -343,17 +343,19 @@ fn repetition_of(ring: Ring) -> Text {
   }
 }
 
-// Adds the retired stamps to a bowl. Most become the partner of a stamp that had none.
+// Adds the retired stamps to a bowl. Most become the partner of a stamp that had none, and
+// some get a neighbor rule.
 fn with_retired(bowl: Bowl, stamp_count: Size, edit rng: random.Rng) -> Bowl {
-  var partners = copy bowl.symmetry.partners
+  var partners = copy bowl.symmetry.partners, apart = copy bowl.apart
   for retired in partners.size..stamp_count {
     partners.push(retired)
     other = rng.below(retired)
     if partners[other] == other and rng.below(4) > 0 { partners.swap(other, retired) }
+    if rng.below(2) == 0 { _ = apart.add((rng.below(retired + 1), retired)) }
   }
 
   retired_count = stamp_count - bowl.motif_count()
-  Bowl { ..bowl, symmetry: rings.Symmetry { ..bowl.symmetry, partners, retired_count } }
+  Bowl { ..bowl, symmetry: rings.Symmetry { ..bowl.symmetry, partners, retired_count }, apart }
 }
 
 // Each day the educator may reorder, retire or bring back motifs, and change partners and rules.
@@ -1199,7 +1201,8 @@ test "a plan that can't be used is reported" with scenarios {
     expect run_command("count gone") == failed(2, "gone: no such file or folder")
 
     write_file("bad", "places 3\nmotifs a\napart a b")
-    expect run_command("count bad") == failed(2, "bad, line 3: 'b' isn't on a 'motifs' line")
+    expect run_command("count bad")
+      == failed(2, "bad, line 3: 'b' isn't on a 'motifs' or 'retired' line")
   })
 }
 

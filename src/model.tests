@@ -30,24 +30,25 @@ pub fn Sketch.bowl(self) -> Bowl {
 
   one_way = unpaired(partners).filter(motif => @with_retired_partners.any(other => other == motif))
   max_places = [12, 12, 7, 6][count - 1]  // These give at most 4,096 rings.
-  bowl = Bowl {
+  symmetry =
+    with_retired_partners(Symmetry { partners, has_reflections: @has_reflections }, one_way)
+  known = symmetry.partners.size
+  Bowl {
     places: (@places - 1) % max_places + 1,
-    symmetry: Symmetry { partners, has_reflections: @has_reflections },
-    apart: Set.of(@apart.map(((a, b)) => (Size(a % count), Size(b % count)))),
+    symmetry,
+    apart: Set.of(@apart.map(((a, b)) => (Size(a % known), Size(b % known)))),
   }
-
-  with_retired_partners(bowl, one_way)
 }
 
 // Gives each of these motifs a new partner, which is retired.
-fn with_retired_partners(bowl: Bowl, motifs: [Size]) -> Bowl {
-  var partners = copy bowl.symmetry.partners
+fn with_retired_partners(symmetry: Symmetry, motifs: [Size]) -> Symmetry {
+  var partners = copy symmetry.partners
   for motif in motifs {
     partners[motif] = partners.size
     partners.push(motif)
   }
 
-  Bowl { ..bowl, symmetry: Symmetry { ..bowl.symmetry, partners, retired_count: motifs.size } }
+  Symmetry { ..symmetry, partners, retired_count: motifs.size }
 }
 
 pub fn listed_count(bowl: Bowl) -> Size {
@@ -60,8 +61,14 @@ fn unpaired(partners: [Size]) -> List<Size> { partners.filter(motif => partners[
 // neighbor rules. Some motifs may have retired partners.
 pub fn real_bowl(edit rng: Rng) -> Bowl {
   (count, places) = (5 + rng.below(6), 12 + rng.below(25))
-  bowl = drawn_bowl(count, places, edit rng, at_least: 1)
-  with_retired_partners(bowl, unpaired(bowl.symmetry.partners).filter(_ => rng.below(4) == 0))
+  var bowl = drawn_bowl(count, places, edit rng, at_least: 1)
+  one_way = unpaired(bowl.symmetry.partners).filter(_ => rng.below(4) == 0)
+  bowl.symmetry = with_retired_partners(bowl.symmetry, one_way)
+  for retired in count..count + one_way.size {
+    _ = bowl.apart.add((retired, rng.below(retired + 1)))
+  }
+
+  bowl
 }
 
 // Draws the partners and the neighbor rules evenly, where generated parameters would lean toward

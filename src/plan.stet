@@ -211,20 +211,14 @@ fn Line.error(self, message: Str) -> PlanError { PlanError { line_number: @numbe
 
 fn Line.misused(self) -> PlanError { @error(@keyword.usage) }
 
-fn Line.pair(self, names: Names) -> (Motif, Motif) {
+fn Line.pair(self, in_use: Names, retired: Names) -> (Motif, Motif) {
   [a, b] = @words else fail @misused()
-  (@motif(names, a), @motif(names, b))
+  (@motif(in_use, retired, a), @motif(in_use, retired, b))
 }
 
-fn Line.motif(self, names: Names, name: Str) -> Motif {
-  names.find(name) else fail @error("'{name}' isn't on a 'motifs' line")
-}
-
-// The name as it's written where it's listed.
-fn Line.listed_name(self, in_use: Names, retired: Names, name: Str) -> Text {
-  if in_use.find(name) is some(motif) { return in_use.written[motif] }
-  at = retired.find(name) else fail @error("'{name}' isn't on a 'motifs' or 'retired' line")
-  retired.written[at]
+fn Line.motif(self, in_use: Names, retired: Names, name: Str) -> Motif {
+  find_known(in_use, retired, name)
+    else fail @error("'{name}' isn't on a 'motifs' or 'retired' line")
 }
 
 // The lines may come in any order.
@@ -235,7 +229,7 @@ pub fn parse(text: Str) -> Plan {
   retired = read_retired(lines, names)
   mirrors = read_mirrors(lines, names, retired)
   symmetry = symmetry_of(names, retired, mirrors, read_reflections(lines))
-  apart = Set.of(lines_with(lines, :apart).map(line => line.pair(names)))
+  apart = Set.of(lines_with(lines, :apart).map(line => line.pair(names, retired)))
   Plan { bowl: Bowl { places, symmetry, apart }, names, retired, mirrors }
 }
 
@@ -362,11 +356,11 @@ fn read_reflections(lines: [Line]) -> Bool {
 }
 
 fn read_mirrors(lines: [Line], in_use: Names, retired: Names) -> Mirrors {
+  known = in_use.written + retired.written
   var mirrors = Mirrors {}
   for line in lines_with(lines, :mirror) {
-    [first, second] = line.words else fail line.misused()
-    a = line.listed_name(in_use, retired, first)
-    b = line.listed_name(in_use, retired, second)
+    (first, second) = line.pair(in_use, retired)
+    (a, b) = (known[first], known[second])
     for (name, partner) in [(a, b), (b, a)] {
       earlier = mirrors.by_key.get_or_insert(unicode.name_key(name), partner)
       if earlier != partner { fail line.error("'{name}' already mirrors '{earlier}'") }

@@ -48,14 +48,15 @@ test "refuses a line that's unclear or contradicts another" {
   expect problem(start + "motifs") == "3: 'motifs' takes one name or more"
   expect problem(start + "motifs A") == "3: 'A' is listed twice"
   expect problem(start + "motifs \u{1b}x") == "3: the line has a control character"
-  expect problem(start + "apart a d") == "3: 'd' isn't on a 'motifs' line"
+  expect problem(start + "apart a d") == "3: 'd' isn't on a 'motifs' or 'retired' line"
   expect problem(start + "apart a b c") == "3: 'apart' takes two motifs"
   expect problem(start + "mirror a b\nmirror c b") == "4: 'b' already mirrors 'a'"
   expect problem(start + "mirror a a\nmirror a b") == "4: 'a' already mirrors 'a'"
   expect problem(start + "mirror a b\nmirror b a") == "no problem"
   expect problem(start + "mirror a d") == "3: 'd' isn't on a 'motifs' or 'retired' line"
   expect problem(start + "retired d\nmirror a D\nmirror d b") == "5: 'd' already mirrors 'a'"
-  expect problem(start + "retired d\napart a d") == "4: 'd' isn't on a 'motifs' line"
+  expect problem(start + "retired d\napart a d\napart D d") == "no problem"
+  expect problem(start + "retired d\napart d e") == "4: 'e' isn't on a 'motifs' or 'retired' line"
   expect problem(start + "reflections yes") == "3: 'reflections' takes 'same' or 'different'"
   expect problem(start + "retired d B") == "3: 'B' is still on a 'motifs' line"
   expect problem(start + "touch a b").starts_with("3: 'touch' isn't one of: places, motifs")
