@@ -217,6 +217,45 @@ test "only a design's number takes commas" with scenarios {
   })
 }
 
+test "an option that takes a value is refused if it's given twice" with scenarios {
+  with_tool(() => {
+    write_ledger([["lotus left lotus left"]])
+    write_file("other", `{"cards":[]}`)
+    saved = (read_file("ledger"), read_file("other"))
+    for (command, name) in [
+      ("count plan --ledger ledger --ledger other", "--ledger"),
+      ("list plan --from 1 --from 2", "--from"),
+      ("list --limit=9 plan --limit 9", "--limit"),
+      ("list plan --repeats 1 --mirror yes --repeats 2", "--repeats"),
+      ("list plan --mirror yes --mirror no", "--mirror"),
+      ("issue plan ledger --cards 1 --cards 2", "--cards"),
+      ("issue plan ledger -n 1 --cards 2", "--cards"),
+      ("issue plan ledger --cards 1 -n2", "--cards"),
+      ("issue plan ledger -n 1 -n 2", "--cards"),
+      ("issue plan ledger --seed 1 --seed 2", "--seed"),
+      ("issue plan ledger --repeats 1 --repeats 2", "--repeats"),
+      ("issue plan ledger --mirror yes --mirror no", "--mirror"),
+      ("identify plan --ledger ledger lotus left lotus left --ledger other", "--ledger"),
+      ("identify plan --ledger ledger --ledger other --record left right left right", "--ledger"),
+    ] {
+      result = run_command(command)
+      expect result.exit_code == 2 and result.stdout == ""
+      expect result.stderr.starts_with("bowl: {name} was given twice")
+      expect (read_file("ledger"), read_file("other")) == saved
+    }
+  })
+}
+
+test "a flag may be given twice" with scenarios {
+  with_tool(() => {
+    expect run_command("issue plan ledger --new --new --repeats 1").exit_code == 0
+    expect run_command(
+      "identify plan --ledger ledger --record --record left right left right"
+    ).exit_code == 0
+    expect recorded().size == 2
+  })
+}
+
 fn recorded() -> List<Text> {
   Ledger.decode(read_file("ledger") else panic("there's no ledger")).cards
 }
