@@ -32,6 +32,7 @@
     allowed.
 17. Nor does it change which of those rings are the same design, or which cards `identify` names for
     them.
+18. No option's value is silently dropped.
 
 ## Other rules
 
@@ -56,6 +57,7 @@
   image, if today's motifs can stamp that. Otherwise it uses up nothing.
 - A card that no longer fits the plan can't be reprinted.
 - A crash after saving leaves cards recorded but not printed. They count as used.
+- `--new` and `--record` may be given twice, since they take no value.
 - `list` shows 50 designs unless `--limit` says otherwise.
 - `--from` allows leading zeros only in a number without commas, so `0,001` is refused.
 - `--limit` and `--cards` take plain digits, with no commas.
