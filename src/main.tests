@@ -1262,6 +1262,24 @@ test "a Chinese keyboard's mark starts a comment too" with scenarios {
   })
 }
 
+test "a pasted line end stops a comment" with scenarios {
+  with_tool(() => {
+    write_file(
+      "plan",
+      "places 3\r\nmotifs a b c\u{2029}reflections same\n# note\u{2028}apart a a\n# note\rapart b b\n",
+    )
+    expect run_command("list plan") == printed("1\ta b c\n2\ta c c\n3\tb c c\n4\tc c c")
+  })
+}
+
+test "a zero-width space isn't a motif" with scenarios {
+  with_tool(() => {
+    write_file("plan", "places 3\r\n# stamps\r\nmotifs lotus \u{200b} wave\r\n")
+    expect run_command("count plan")
+      == failed(2, "plan, line 3: word 3 has only characters with no width (U+200B)")
+  })
+}
+
 test "a ledger and a ring have no comments" with scenarios {
   with_tool(() => {
     name = each("#", "＃", "left#1")
