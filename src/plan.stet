@@ -147,7 +147,15 @@ spec fn is_same_name(a: Str, b: Str) -> Bool {
 spec fn has_key(name: Str) -> Bool { unicode.name_key(name) returns _ }
 
 spec fn is_name(text: Str) -> Bool {
-  is_word(text) and not text.contains("#") and not text.contains("＃")
+  is_word(text)
+    and not text.contains("#")
+    and not text.contains("＃")
+    and any c in text.chars { has_width(c) }
+}
+
+// A terminal gives a column to a soft hyphen or a Hangul filler, but an editor may show nothing.
+fn has_width(c: Char) -> Bool {
+  unicode.char_width(c) > 0 and not unicode.is_default_ignorable(c)
 }
 
 type Names { written: List<Text> = [], by_key: Map<Text, Motif> = Map() }

@@ -1,3 +1,5 @@
+import random
+
 test "reads every kind of line, in any order" {
   plan = parse("""
     # A comment.
@@ -82,6 +84,42 @@ test "either mark is refused inside or at the end of any word" {
       expect problem("# A plan.\n\n{marked.join("，")} # note")
         .starts_with("3: '{marked[index]}' has a comment mark")
     }
+  }
+}
+
+const line_ends: List<Text> = [
+  "\n",
+  "\r\n",
+  "\r",
+  "\u{b}",
+  "\u{c}",
+  "\u{85}",
+  "\u{2028}",
+  "\u{2029}",
+]
+
+test "a plan has the same rules and line numbers with any mix of line ends" (seed: Int) {
+  var rng = random.new(seed), pasted = ""
+  var lines: List<Text> = ["places 3", "motifs a b", "motifs c", "apart a b", "mirror a c", "", " "]
+  rng.shuffle(edit lines)
+  for line in lines {
+    pasted.add(line + ["", " # note", " ＃"][rng.below(3)])
+
+    // A line feed just after a carriage return would join it.
+    ends = if pasted.ends_with("\r") { line_ends[1..] } else { line_ends[..] }
+    pasted.add(ends[rng.below(ends.size)])
+  }
+
+  expect parse(pasted) == parse(lines.join("\n"))
+  expect problem(pasted + "motifs") == "{lines.size + 1}: 'motifs' takes one name or more"
+}
+
+test "no other space or control character ends a comment" {
+  for code in 0..=0x3000 {
+    c = Char.of(u32(code)) else panic("it's below the surrogates")
+    if not c.is_space() and not c.is_unsafe_to_print() { continue }
+    plan = parse("places 3\nmotifs a b # note{c}apart a b")
+    expect plan.bowl.apart.has((0, 1)) == line_ends.has("{c}")
   }
 }
 
