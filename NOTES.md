@@ -67,3 +67,6 @@
 - The note about more designs gives the last number listed and the plan's whole count, whatever was
   chosen.
 - Commas separate names as spaces do, in a plan and in a ring.
+- The characters with no width are those that take no column in a terminal, such as a joiner or an
+  accent by itself, and those that Unicode lets a display ignore, such as a soft hyphen.
+- Such a character is part of a name if it touches one, as accents and emoji need.

@@ -181,6 +181,9 @@ fn decode_ledger(file: cli.File, saved: [u8]) -> Ledger {
 fn unknown_motif(unknown: UnknownMotif) -> Failure {
   advice = if plan.has_comment_mark(unknown.name) {
     "No plan can list or retire a name with a comment mark, so change it in the ledger"
+  } else if plan.has_no_width(unknown.name) {
+    "No plan can list or retire a name with no width ({plan.code_points(unknown.name)}), "
+      + "so change it in the ledger"
   } else {
     "If it's mistyped, correct it in the ledger. If you renamed it, rename it in the ledger too. "
       + "If it's gone, add 'retired {unknown.name}' to the plan, and keep any 'mirror' line that "

@@ -1280,6 +1280,18 @@ test "a zero-width space isn't a motif" with scenarios {
   })
 }
 
+test "an old card with a name that has no width is reported, with advice that works"
+    with scenarios {
+  with_tool(() => {
+    write_ledger([["lotus left lotus \u{200b}"]])
+    expect run_command("issue plan ledger") == failed(
+      2,
+      "card 1 has '\u{200b}', which isn't in the plan. "
+        + "No plan can list or retire a name with no width (U+200B), so change it in the ledger",
+    )
+  })
+}
+
 test "a ledger and a ring have no comments" with scenarios {
   with_tool(() => {
     name = each("#", "＃", "left#1")

@@ -254,13 +254,9 @@ fn symmetry_of(in_use: Names, retired: Names, mirrors: Mirrors, has_reflections:
 
 fn read_lines(text: Str) -> List<Line> {
   var lines = List<Line>()
-  for index, line in text.trim_prefix("\u{feff}").lines() {
+  for index, line in with_line_feeds(text.trim_prefix("\u{feff}")).lines() {
     number = index + 1
     words = words_before_comment(number, line)
-    if words.any(word => word.char_list().any(c => c.is_unsafe_to_print())) {
-      fail PlanError { line_number: number, message: "the line has a control character" }
-    }
-
     first = words.first() else continue
     keyword = Keyword.from_name(first.lower_ascii()) else {
       known = Keyword.all.map(keyword => keyword.name).join(", ")
@@ -271,6 +267,16 @@ fn read_lines(text: Str) -> List<Line> {
   }
 
   lines
+}
+
+// Pasted text may end a line in any of these ways. CR LF goes first, so that it counts only once.
+fn with_line_feeds(text: Str) -> Text {
+  var plain = copy text
+  for end in ["\r\n", "\r", "\u{b}", "\u{c}", "\u{85}", "\u{2028}", "\u{2029}"] {
+    plain = plain.replace(end, "\n")
+  }
+
+  plain
 }
 
 fn words_before_comment(number: Int, line: Str) -> List<Text> {
@@ -298,7 +304,24 @@ fn words_before_comment(number: Int, line: Str) -> List<Text> {
     }
   }
 
+  if words.any(word => word.char_list().any(c => c.is_unsafe_to_print())) {
+    fail PlanError { line_number: number, message: "the line has a control character" }
+  }
+
+  if words.find_where(word => has_no_width(word)) is some(at) {
+    fail PlanError {
+      line_number: number,
+      message: "word {at + 1} has only characters with no width ({code_points(words[at])})",
+    }
+  }
+
   words
+}
+
+pub fn has_no_width(word: Str) -> Bool { not word.char_list().any(c => has_width(c)) }
+
+pub fn code_points(word: Str) -> Text {
+  word.char_list().map(c => "U+{Int(c).hex(4).upper_ascii()}").join(" ")
 }
 
 fn starts_comment(word: Str) -> Bool { word.starts_with("#") or word.starts_with("＃") }

@@ -123,6 +123,32 @@ test "no other space or control character ends a comment" {
   }
 }
 
+test "a word with no width is refused anywhere but in a comment" {
+  unseen = each(
+    "\u{200b}",
+    "\u{200c}",
+    "\u{200d}",
+    "\u{2060}",
+    "\u{feff}",
+    "\u{ad}",
+    "\u{301}",
+    "\u{fe0f}",
+    "\u{3164}",
+  ) + each("", "\u{200b}")
+  start = "places 3\nmotifs a b\n"
+  for line in ["_", "_ motifs c", "motifs c,_,d", "retired _", "apart a b _ # note", "mirror a _"] {
+    found = problem(start + line.replace("_", unseen))
+    expect found.starts_with("3: ") and found.contains("no width")
+  }
+
+  expect problem("{start}# {unseen}") == "no problem"
+}
+
+test "a name may have characters with no width among its others" {
+  names: List<Text> = ["e\u{301}", "☁\u{fe0f}", "🐦\u{200d}🔥", "a\u{200c}b"]
+  expect parse("places 3\nmotifs {names.join(" ")}").names.written == names
+}
+
 test "a damaged plan is read or refused, and never causes a panic" (position: u8, new_byte: u8) {
   var text = copy "places 4\nmotifs a b c\nmirror a b\napart a c\nreflections same # note".bytes
   text[Int(position) % text.size] = new_byte
