@@ -78,8 +78,7 @@ fn count_mirrored_in_rows(bowl: Bowl, choice: Choice, floor: [Motif]) -> Nat {
 // it keeps the rule's mirror image, and has the same standard form whether reflections count or
 // not. So this can act as if they did.
 fn mirrored_units(bowl: Bowl, longest_unit: Places, floor: [Motif] = [0]) -> Map<Places, Nat> {
-  reflecting = bowl.with_reflections()
-  reversible_units(RingGraph(reflecting, floor), unit_sizes(bowl.places, longest_unit))
+  reversible_units(RingGraph(bowl.with_reflections(), floor), unit_sizes(bowl.places, longest_unit))
 }
 
 fn unit_sizes(places: Places, longest: Places) -> List<Places> {

@@ -145,6 +145,7 @@ fn Picks.offer(edit self, ring: Ring) {
 
   // The same goes for every new one.
   prove every other in @picked { not @bowl.symmetry.is_same_design(other, ring) } by {
+    // Its form went into the set when it was picked.
     new_form_is_new_design(@bowl, @forms, other, ring, form)
   }
 

@@ -217,6 +217,8 @@ pub proof fn forms_identify_designs(
   claim (form_of_a == form_of_b) == symmetry.is_same_design(a, b)
 
   same_design_is_symmetric(symmetry, a, b)
+
+  // If they're one design, each form is a view of the other ring too, so neither can come first.
   same_design_is_transitive(symmetry, a, b, form_of_b)
   same_design_is_transitive(symmetry, b, a, form_of_a)
 }
