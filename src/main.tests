@@ -28,6 +28,16 @@ fn failed(exit_code: u8, message: Str) -> CommandResult {
   CommandResult { exit_code, stderr: "bowl: {message}\n" }
 }
 
+// Each card is its motifs' names, with spaces between.
+fn write_ledger(cards: [Text], file: Str = "ledger") {
+  quoted = cards.map(card => "\"{card}\"")
+  write_file(file, "\{\"cards\": [{quoted.join(", ")}]}")
+}
+
+fn recorded() -> List<Text> {
+  Ledger.decode(read_file("ledger") else panic("there's no ledger")).cards
+}
+
 test "count shows the rules, Burnside's average and the groups" with scenarios {
   with_tool(() => {
     expect run_command("count plan") == printed("""
@@ -219,8 +229,8 @@ test "only a design's number takes commas" with scenarios {
 
 test "an option that takes a value is refused if it's given twice" with scenarios {
   with_tool(() => {
-    write_ledger([["lotus left lotus left"]])
-    write_file("other", `{"cards":[]}`)
+    write_ledger(["lotus left lotus left"])
+    write_ledger([], "other")
     saved = (read_file("ledger"), read_file("other"))
     for (command, name) in [
       ("count plan --ledger ledger --ledger other", "--ledger"),
@@ -256,10 +266,6 @@ test "a flag may be given twice" with scenarios {
   })
 }
 
-fn recorded() -> List<Text> {
-  Ledger.decode(read_file("ledger") else panic("there's no ledger")).cards
-}
-
 const small_designs: List<Text> = [
   "left right left right",
   "lotus left lotus left",
@@ -293,7 +299,7 @@ test "issue gives the last design of a group, and then refuses" with scenarios {
         reflections same
         """,
     )
-    write_file("ledger", `{"cards": ["fish-right lotus fish-left fish-right lotus fish-left"]}`)
+    write_ledger(["fish-right lotus fish-left fish-right lotus fish-left"])
     command = "issue plan ledger --repeats 2 --mirror yes"
     expect run_command("{command} -n 2")
       == failed(1, "no cards were issued, since the plan has 1 matching design left")
@@ -325,7 +331,10 @@ test "a card that goes round six times takes nothing from those that go round th
     with scenarios {
   with_tool(() => {
     write_file("plan", "places 12\n{pond_rules}")
-    write_ledger([List.filled(3, "cloud wave wave lotus"), List.filled(6, "wave lotus")])
+    write_ledger([
+      "cloud wave wave lotus cloud wave wave lotus cloud wave wave lotus",
+      "wave lotus wave lotus wave lotus wave lotus wave lotus wave lotus",
+    ])
     expect run_command("issue plan ledger --repeats 3 --cards 41")
       == failed(1, "no cards were issued, since the plan has 40 matching designs left")
     expect run_command("issue plan ledger --repeats 3,5") == failed(
@@ -354,6 +363,8 @@ fn plan_text(bowl: Bowl, given: [Text]) -> Text {
   if bowl.symmetry.has_reflections { text.add("reflections same\n") }
   text
 }
+
+fn spelled(ring: Ring, names: [Text]) -> Text { ring.map(motif => names[motif]).join(" ") }
 
 fn ring_of(card: [Text], names: [Text]) -> Ring {
   card.map(name => names.find(name) else panic("a card has a name that isn't a stamp's"))
@@ -403,7 +414,7 @@ test "printed cards are new designs with the right numbers, as the plan is edite
   with_tool(() => {
     var rng = random.new(seed), names = copy stamps[..4], given = List<List<Text>>()
     usual_places = 1 + rng.below(5)
-    write_file("ledger", `{"cards":[]}`)
+    write_ledger([])
     for _ in 0..6 {
       rng.shuffle(edit names)
       places = if rng.below(6) == 0 { usual_places + 1 } else { usual_places }
@@ -441,13 +452,13 @@ test "count takes away one design for cards that share it, and none for the rest
   with_tool(() => {
     write_file("plan", "places 4\nmotifs lotus wave cloud\napart lotus lotus\nretired crane\n")
     write_ledger([
-      ["lotus wave lotus wave"],
-      ["wave lotus wave lotus"],
-      ["lotus lotus wave cloud"],
-      ["lotus wave cloud cloud"],
-      ["cloud cloud cloud cloud"],
-      ["crane wave wave wave"],
-      ["wave wave wave"],
+      "lotus wave lotus wave",
+      "wave lotus wave lotus",
+      "lotus lotus wave cloud",
+      "lotus wave cloud cloud",
+      "cloud cloud cloud cloud",
+      "crane wave wave wave",
+      "wave wave wave",
     ])
     saved = read_file("ledger")
     expect run_command("count plan --ledger ledger") == printed("""
@@ -518,7 +529,7 @@ test "issue gives exactly as many from a group as count shows" (seed: Int) with 
     // These may share a design, break a rule or have a retired motif.
     given = List.filled_by(rng.below(30), _ => List.filled_by(bowl.places, _ => Size(rng.below(4))))
     taken = Set.of(given.flat_map(ring => model.views(bowl, ring)))
-    old_cards = given.map(ring => ring.map(motif => names[motif]))
+    old_cards = given.map(ring => spelled(ring, names))
     designs = model.designs(bowl)
     unused = designs.filter(design => not model.views(bowl, design).any(view => taken.has(view)))
 
@@ -600,9 +611,9 @@ test "a motif whose partner is retired is in neither of count's mirror columns" 
   with_tool(() => {
     write_file("plan", "{one_way_plan}\nreflections same")
     write_ledger([
-      ["lotus fish-right lotus fish-right"],
-      ["wave wave wave lotus"],
-      ["fish-left fish-left fish-left fish-left"],
+      "lotus fish-right lotus fish-right",
+      "wave wave wave lotus",
+      "fish-left fish-left fish-left fish-left",
     ])
     expect run_command("count plan --ledger ledger") == printed("""
       4 places, 3 motifs. Rotations and reflections count as the same design.
@@ -695,7 +706,7 @@ test "retiring a motif adds no neighbor rule" with scenarios {
         retired fish-left
         """,
     )
-    write_ledger([["lotus fish-right bird-right"]])
+    write_ledger(["lotus fish-right bird-right"])
     expect run_command("count plan").stdout.lines().filter(line => line.starts_with("Kept"))
       == ["Kept apart: fish-right and bird-left"]
     expect run_command("reprint plan ledger 1").exit_code == 0
@@ -713,7 +724,7 @@ test "a card with a retired motif uses up its mirror image, and not that ring re
     with scenarios {
   with_tool(() => {
     write_file("plan", one_way_plan.replace("places 4", "places 3\nreflections same"))
-    write_ledger([["lotus wave fish-left"]])
+    write_ledger(["lotus wave fish-left"])
     expect run_command("identify plan --ledger ledger --record lotus wave fish-right")
       == printed("""
         Standard form: lotus wave fish-right
@@ -761,7 +772,7 @@ test "a card for a real bowl has the reference's number, and is identified from 
     total = reference.design_count(bowl)
     if total == 0 { return }
     write_file("plan", plan_text(bowl, stamps))
-    write_file("ledger", `{"cards":[]}`)
+    write_ledger([])
 
     card = issue_and_read(1, u8(rng.below(256)))[0]
     ring = ring_of(card.names, stamps)
@@ -771,8 +782,7 @@ test "a card for a real bowl has the reference's number, and is identified from 
     expect card.mirror_line == model.mirror_line(bowl, ring)
 
     view = rng.choice(model.stamped_views(bowl, ring)) else panic("a ring has a view")
-    found =
-      run_command("identify plan {view.map(motif => stamps[motif]).join(" ")} --ledger ledger")
+    found = run_command("identify plan {spelled(view, stamps)} --ledger ledger")
     expect found.exit_code == 0
     expect found.stdout.starts_with("Standard form: {card.names.join(" ")}\n")
     expect found.stdout.ends_with("Design {card.design} of {total}\nIssued as card 1.\n")
@@ -791,13 +801,13 @@ test "a seed repeats the cards" with scenarios {
 test "with nothing chosen, a seed gives the cards that earlier versions gave" with scenarios {
   with_tool(() => {
     write_file("plan", "places 4\nmotifs a b c")
-    write_ledger([["a", "a", "a", "b"]])
+    write_ledger(["a a a b"])
     expect issue_and_read(3, 5).map(card => card.names.join(" "))
       == ["a b c c", "a a c b", "a b a b"]
 
     // So few designs are shuffled, and not guessed.
     write_file("plan", "places 4\nmotifs a b")
-    write_ledger([["a", "a", "a", "b"]])
+    write_ledger(["a a a b"])
     expect issue_and_read(3, 5).map(card => card.names.join(" "))
       == ["a b a b", "a a b b", "a b b b"]
   })
@@ -812,7 +822,7 @@ test "issue leaves alone a ledger that it can't trust" with scenarios {
     expect run_command("issue plan plan --new").stderr.contains("plan isn't a ledger")
     expect read_file("plan") == small_plan
 
-    write_file("ledger", `{"cards":["lily left lily left"]}`)
+    write_ledger(["lily left lily left"])
     result = run_command("issue plan ledger")
     expect result.exit_code == 2 and result.stderr.contains("card 1 has 'lily'")
     expect recorded() == ["lily left lily left"]
@@ -822,17 +832,12 @@ test "issue leaves alone a ledger that it can't trust" with scenarios {
 test "a card that has lost a space stops issue" with scenarios {
   with_tool(() => {
     write_file("plan", "places 3\nmotifs lily\n")
-    write_file("ledger", `{"cards": ["lily lilylily"]}`)
+    write_ledger(["lily lilylily"])
     result = run_command("issue plan ledger")
     expect result.exit_code == 2 and result.stdout == ""
     expect result.stderr.contains("card 1 has 'lilylily'")
     expect recorded() == ["lily lilylily"]
   })
-}
-
-fn write_ledger(cards: [List<Text>]) {
-  quoted = cards.map(names => "\"{names.join(" ")}\"")
-  write_file("ledger", "\{\"cards\": [{quoted.join(", ")}]}")
 }
 
 test "every command that reads the ledger stops at its first unknown name" (seed: Int)
@@ -850,7 +855,7 @@ test "every command that reads the ledger stops at its first unknown name" (seed
       cards.push(List.filled_by(rng.below(6), _ => pool[rng.below(pool.size)]))
     }
 
-    write_ledger(cards)
+    write_ledger(cards.map(card => card.join(" ")))
     saved = read_file("ledger")
 
     var slips = List<Text>()
@@ -921,7 +926,7 @@ test "reprint gives the same cards, and uses up nothing" with scenarios {
 
 test "reprint refuses a card that breaks today's rules" with scenarios {
   with_tool(() => {
-    write_file("ledger", `{"cards":["lotus left right lotus"]}`)
+    write_ledger(["lotus left right lotus"])
     expect run_command("reprint plan ledger 1")
       == failed(1, "card 1 no longer fits the plan: lotus left right lotus")
   })
@@ -971,12 +976,11 @@ test "identify and reprint give the first mirror line, however a ring is turned"
     without_rules = model.designs(Bowl { ..bowl, apart: Set() })
     design = rng.choice(without_rules.filter(ring => model.is_own_mirror_image(bowl, ring)))
     for ring in model.turns(design else return) {
-      names = ring.map(motif => stamps[motif])
       line = model.mirror_line(bowl, ring) else panic("it's its own mirror image")
-      expect run_command("identify plan {names.join(" ")}").stdout.lines()[3] == line
+      expect run_command("identify plan {spelled(ring, stamps)}").stdout.lines()[3] == line
       if not model.is_allowed(bowl, ring) { continue }
 
-      write_ledger([names])
+      write_ledger([spelled(ring, stamps)])
       expect read_cards(run_command("reprint plan ledger 1").stdout)[0].mirror_line == line
     }
   })
@@ -984,7 +988,7 @@ test "identify and reprint give the first mirror line, however a ring is turned"
 
 test "identify finds the card that a ring came from" with scenarios {
   with_tool(() => {
-    write_file("ledger", `{"cards":["lotus lotus", "lotus left lotus left"]}`)
+    write_ledger(["lotus lotus", "lotus left lotus left"])
     expect run_command("identify plan right lotus right lotus --ledger ledger").stdout
       .ends_with("Design 1 of 4\nIssued as card 2.\n")
     expect run_command("identify plan left right left right --ledger ledger").stdout
@@ -995,7 +999,7 @@ test "identify finds the card that a ring came from" with scenarios {
 test "identify finds the card of a ring that breaks a later rule" with scenarios {
   with_tool(() => {
     write_file("plan", "places 3\nmotifs lotus wave\napart lotus lotus\n")
-    write_file("ledger", `{"cards": ["lotus lotus wave"]}`)
+    write_ledger(["lotus lotus wave"])
     result = run_command("identify plan --ledger ledger wave lotus lotus")
     expect result.stdout == """
       Standard form: lotus lotus wave
@@ -1014,7 +1018,7 @@ test "identify finds the card of a ring that breaks a later rule" with scenarios
 test "identify passes over cards of another size, if their names are known" with scenarios {
   with_tool(() => {
     write_file("plan", "places 3\nmotifs lotus wave\nretired crane\n")
-    write_file("ledger", `{"cards": ["lotus wave wave wave", "crane wave", "wave wave lotus"]}`)
+    write_ledger(["lotus wave wave wave", "crane wave", "wave wave lotus"])
     expect run_command("identify plan --ledger ledger wave lotus wave") == printed("""
       Standard form: lotus wave wave
       That's your ring from place 2, read clockwise.
@@ -1039,7 +1043,7 @@ test "identify names the cards that look like a ring, whatever the neighbor rule
     views = model.views(bowl, ring)
     for _ in 0..rng.below(3) { cards.push(views[rng.below(views.size)]) }
     rng.shuffle(edit cards)
-    write_ledger(cards.map(card => card.map(motif => names[motif])))
+    write_ledger(cards.map(card => spelled(card, names)))
 
     var found = List<Text>()
     for index, card in cards {
@@ -1052,7 +1056,7 @@ test "identify names the cards that look like a ring, whatever the neighbor rule
     // The ring breaks the last of these rules, where it closes.
     for apart in [Set<(Size, Size)>(), bowl.apart, Set.of([(ring[ring.size - 1], ring[0])])] {
       write_file("plan", plan_text(Bowl { ..bowl, apart }, names))
-      command = "identify plan {ring.map(motif => names[motif]).join(" ")}"
+      command = "identify plan {spelled(ring, names)}"
       alone = run_command(command)
       expect alone.exit_code == if model.is_allowed(Bowl { ..bowl, apart }, ring) { 0 } else { 1 }
       expect run_command("{command} --ledger ledger")
@@ -1064,7 +1068,7 @@ test "identify names the cards that look like a ring, whatever the neighbor rule
 test "identify prints nothing if the ledger is missing or bad, whatever the ring" with scenarios {
   with_tool(() => {
     write_file("damaged", `{"cards":["lotus`)
-    write_file("mistyped", `{"cards":["lotusleft"]}`)
+    write_ledger(["lotusleft"], "mistyped")
     ring = each("lotus left lotus left", "lotus lotus lotus lotus")
     result = run_command("identify plan {ring} --ledger {each("missing", "damaged", "mistyped")}")
     expect result.exit_code == 2 and result.stdout == ""
@@ -1088,7 +1092,7 @@ test "identify says what's wrong with a ring" with scenarios {
 test "a recorded ring is the next card, as it was typed and in the plan's names" with scenarios {
   with_tool(() => {
     write_file("plan", "places 6\nmotifs lotus wave cloud\napart lotus lotus\nreflections same\n")
-    write_ledger([List.filled(3, "lotus wave"), List.filled(3, "wave cloud")])
+    write_ledger(["lotus wave lotus wave lotus wave", "wave cloud wave cloud wave cloud"])
     before = recorded()
     expect run_command("identify plan --ledger ledger --record Cloud lotus cloud lotus cloud lotus")
       == printed("""
@@ -1131,7 +1135,7 @@ test "--record needs a good ledger, and never starts one, whatever the ring" wit
 
     write_file("empty", "")
     write_file("damaged", `{"cards":["lotus`)
-    write_file("mistyped", `{"cards":["lotusleft"]}`)
+    write_ledger(["lotusleft"], "mistyped")
     for name in ["missing.json", "no-folder/ledger", "empty", "damaged", "mistyped", "plan"] {
       saved = read_file(name)
       result = run_command("{command} --ledger {name} --record")
@@ -1143,7 +1147,7 @@ test "--record needs a good ledger, and never starts one, whatever the ring" wit
 
 test "--record says why it refuses a used design, or a ring that breaks a rule" with scenarios {
   with_tool(() => {
-    write_ledger([["lotus left lotus left"]])
+    write_ledger(["lotus left lotus left"])
     saved = read_file("ledger")
     used = run_command("identify plan --ledger ledger --record right lotus right lotus")
     expect used.exit_code == 1 and used.stdout.ends_with("Design 1 of 4\nIssued as card 1.\n")
@@ -1167,7 +1171,7 @@ test "just the allowed, unused rings are recorded, and issue gives the rest" (se
 
     // These may share a design, break a rule or have a retired motif.
     given = List.filled_by(rng.below(6), _ => List.filled_by(bowl.places, _ => Size(rng.below(4))))
-    write_ledger(given.map(ring => ring.map(motif => names[motif])))
+    write_ledger(given.map(ring => spelled(ring, names)))
     taken = Set.of(given.flat_map(ring => model.views(bowl, ring)))
     var unused = model.designs(bowl)
       .filter(design => not model.views(bowl, design).any(view => taken.has(view)))
@@ -1219,7 +1223,7 @@ test "a ring that's recorded during another run is neither lost nor given twice"
 
 test "whatever fails, a ring is recorded whole or not at all" with scenarios {
   with_tool(() => {
-    write_ledger([["left right left right"]])
+    write_ledger(["left right left right"])
     check_all_or_nothing("identify plan --ledger ledger --record left lotus left lotus")
   })
 }
@@ -1283,7 +1287,7 @@ test "a zero-width space isn't a motif" with scenarios {
 test "an old card with a name that has no width is reported, with advice that works"
     with scenarios {
   with_tool(() => {
-    write_ledger([["lotus left lotus \u{200b}"]])
+    write_ledger(["lotus left lotus \u{200b}"])
     expect run_command("issue plan ledger") == failed(
       2,
       "card 1 has '\u{200b}', which isn't in the plan. "
@@ -1295,7 +1299,7 @@ test "an old card with a name that has no width is reported, with advice that wo
 test "a ledger and a ring have no comments" with scenarios {
   with_tool(() => {
     name = each("#", "＃", "left#1")
-    write_ledger([["lotus", "left", "lotus", "left", name]])
+    write_ledger(["lotus left lotus left {name}"])
     expect run_command("issue plan ledger") == failed(
       2,
       "card 1 has '{name}', which isn't in the plan. "
