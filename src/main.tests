@@ -351,7 +351,7 @@ const stamps: List<Text> = [
 ]
 
 // If there are more motifs than names, the last ones get made-up names.
-fn plan_text(bowl: Bowl, given: [Text]) -> Text {
+fn write_plan(bowl: Bowl, given: [Text] = stamps) {
   (count, names) = (bowl.motif_count(), given + given.map(name => "old-{name}"))
   var text = "places {bowl.places}\nmotifs {names[..count].join(" ")}\n"
   for name in names[count..bowl.symmetry.partners.size] { text.add("retired {name}\n") }
@@ -361,12 +361,12 @@ fn plan_text(bowl: Bowl, given: [Text]) -> Text {
 
   for (a, b) in bowl.apart { text.add("apart {names[a]} {names[b]}\n") }
   if bowl.symmetry.has_reflections { text.add("reflections same\n") }
-  text
+  write_file("plan", text)
 }
 
-fn spelled(ring: Ring, names: [Text]) -> Text { ring.map(motif => names[motif]).join(" ") }
+fn spelled(ring: Ring) -> Text { ring.map(motif => stamps[motif]).join(" ") }
 
-fn ring_of(card: [Text], names: [Text]) -> Ring {
+fn ring_of(card: [Text], names: [Text] = stamps) -> Ring {
   card.map(name => names.find(name) else panic("a card has a name that isn't a stamp's"))
 }
 
@@ -393,20 +393,14 @@ fn repetition_of(ring: Ring) -> Text {
   }
 }
 
-// Adds the retired stamps to a bowl. Most become the partner of a stamp that had none, and
-// some get a neighbor rule.
-fn with_retired(bowl: Bowl, stamp_count: Size, edit rng: random.Rng) -> Bowl {
-  var partners = copy bowl.symmetry.partners, apart = copy bowl.apart
-  for retired in partners.size..stamp_count {
-    partners.push(retired)
-    other = rng.below(retired)
-    if partners[other] == other and rng.below(4) > 0 { partners.swap(other, retired) }
-    if rng.below(2) == 0 { _ = apart.add((rng.below(retired + 1), retired)) }
-  }
-
-  retired_count = stamp_count - bowl.motif_count()
-  Bowl { ..bowl, symmetry: rings.Symmetry { ..bowl.symmetry, partners, retired_count }, apart }
+// Writes a plan that lists two or three of the first four stamps, and retires the rest of them.
+fn write_small_plan(max_places: Size, edit rng: random.Rng) -> Bowl {
+  bowl = model.small_bowl(2 + rng.below(2), 1 + rng.below(max_places), edit rng)
+  write_plan(bowl)
+  bowl
 }
+
+fn write_cards(cards: [Ring]) { write_ledger(cards.map(card => spelled(card))) }
 
 // Each day the educator may reorder, retire or bring back motifs, and change partners and rules.
 test "printed cards are new designs with the right numbers, as the plan is edited" (seed: Int)
@@ -418,18 +412,11 @@ test "printed cards are new designs with the right numbers, as the plan is edite
     for _ in 0..6 {
       rng.shuffle(edit names)
       places = if rng.below(6) == 0 { usual_places + 1 } else { usual_places }
-      drawn = model.drawn_bowl(2 + rng.below(3), places, edit rng)
-      bowl = with_retired(drawn, names.size, edit rng)
-      write_file("plan", plan_text(bowl, names))
+      bowl = model.small_bowl(2 + rng.below(3), places, edit rng)
+      write_plan(bowl, names)
 
-      // A design is used if it looks like any visitor's bowl, whichever stamps that was made with.
       designs = model.designs(bowl)
-      var unused = copy designs
-      for card in given {
-        taken = model.views(bowl, ring_of(card, names))
-        unused.retain(design => not model.views(bowl, design).any(view => taken.has(view)))
-      }
-
+      var unused = model.unused_designs(bowl, given.map(card => ring_of(card, names)))
       expect run_command("issue plan ledger -n {unused.size + 1}") == failed(
         1,
         "no cards were issued, since the plan has {unused.size.with_noun("design", "designs")} left",
@@ -521,32 +508,24 @@ fn unused_cells(bowl: Bowl) -> List<(Choice, Text, Int)> {
 test "issue gives exactly as many from a group as count shows" (seed: Int) with scenarios {
   with_tool(() => {
     var rng = random.new(seed)
-    names = stamps[..4]
-    drawn = model.drawn_bowl(2 + rng.below(2), 1 + rng.below(6), edit rng)
-    bowl = with_retired(drawn, names.size, edit rng)
-    write_file("plan", plan_text(bowl, names))
+    bowl = write_small_plan(max_places: 6, edit rng)
+    given = model.drawn_cards(bowl, rng.below(30), edit rng)
+    (designs, unused) = (model.designs(bowl), model.unused_designs(bowl, given))
 
-    // These may share a design, break a rule or have a retired motif.
-    given = List.filled_by(rng.below(30), _ => List.filled_by(bowl.places, _ => Size(rng.below(4))))
-    taken = Set.of(given.flat_map(ring => model.views(bowl, ring)))
-    old_cards = given.map(ring => spelled(ring, names))
-    designs = model.designs(bowl)
-    unused = designs.filter(design => not model.views(bowl, design).any(view => taken.has(view)))
-
-    write_ledger(old_cards)
+    write_cards(given)
     for (choice, options, shown) in unused_cells(bowl) {
       expected = unused.filter(design => model.matches(bowl, choice, design))
       expect shown == expected.size
 
-      write_ledger(old_cards)
+      write_cards(given)
       refusal = run_command("issue plan ledger {options} -n {shown + 1}")
       expect refusal.exit_code == 1 and refusal.stderr.contains("the plan has {shown} ")
       if shown == 0 { continue }
 
       cards = issue_and_read(shown, u8(rng.below(256)), options)
-      expect cards.map(card => ring_of(card.names, names)).sorted() == expected
+      expect cards.map(card => ring_of(card.names)).sorted() == expected
       for card in cards {
-        expect designs.find(ring_of(card.names, names)).map(index => "{index + 1}") == card.design
+        expect designs.find(ring_of(card.names)).map(index => "{index + 1}") == card.design
         expect card.total == "{designs.size}"
       }
     }
@@ -771,18 +750,18 @@ test "a card for a real bowl has the reference's number, and is identified from 
     bowl = model.real_bowl(edit rng)
     total = reference.design_count(bowl)
     if total == 0 { return }
-    write_file("plan", plan_text(bowl, stamps))
+    write_plan(bowl)
     write_ledger([])
 
     card = issue_and_read(1, u8(rng.below(256)))[0]
-    ring = ring_of(card.names, stamps)
+    ring = ring_of(card.names)
     expect ring.size == bowl.places and model.is_allowed(bowl, ring)
     expect card.design == "{reference.design_number(bowl, ring)}" and card.total == "{total}"
     expect card.repetition == repetition_of(ring)
     expect card.mirror_line == model.mirror_line(bowl, ring)
 
     view = rng.choice(model.stamped_views(bowl, ring)) else panic("a ring has a view")
-    found = run_command("identify plan {spelled(view, stamps)} --ledger ledger")
+    found = run_command("identify plan {spelled(view)} --ledger ledger")
     expect found.exit_code == 0
     expect found.stdout.starts_with("Standard form: {card.names.join(" ")}\n")
     expect found.stdout.ends_with("Design {card.design} of {total}\nIssued as card 1.\n")
@@ -972,15 +951,15 @@ test "identify and reprint give the first mirror line, however a ring is turned"
   with_tool(() => {
     var rng = random.new(seed)
     bowl = sketch.bowl()
-    write_file("plan", plan_text(bowl, stamps))
+    write_plan(bowl)
     without_rules = model.designs(Bowl { ..bowl, apart: Set() })
     design = rng.choice(without_rules.filter(ring => model.is_own_mirror_image(bowl, ring)))
     for ring in model.turns(design else return) {
       line = model.mirror_line(bowl, ring) else panic("it's its own mirror image")
-      expect run_command("identify plan {spelled(ring, stamps)}").stdout.lines()[3] == line
+      expect run_command("identify plan {spelled(ring)}").stdout.lines()[3] == line
       if not model.is_allowed(bowl, ring) { continue }
 
-      write_ledger([spelled(ring, stamps)])
+      write_cards([ring])
       expect read_cards(run_command("reprint plan ledger 1").stdout)[0].mirror_line == line
     }
   })
@@ -1034,16 +1013,14 @@ test "identify names the cards that look like a ring, whatever the neighbor rule
     with scenarios {
   with_tool(() => {
     var rng = random.new(seed)
-    names = stamps[..4]
-    drawn = model.drawn_bowl(2 + rng.below(2), 1 + rng.below(4), edit rng)
-    bowl = with_retired(drawn, names.size, edit rng)
-    ring = List.filled_by(bowl.places, _ => Size(rng.below(bowl.motif_count())))
+    bowl = write_small_plan(max_places: 4, edit rng)
+    ring = model.drawn_ring(bowl, edit rng)
 
-    var cards = List.filled_by(6, _ => List.filled_by(bowl.places, _ => Size(rng.below(4))))
+    var cards = model.drawn_cards(bowl, 6, edit rng)
     views = model.views(bowl, ring)
     for _ in 0..rng.below(3) { cards.push(views[rng.below(views.size)]) }
     rng.shuffle(edit cards)
-    write_ledger(cards.map(card => spelled(card, names)))
+    write_cards(cards)
 
     var found = List<Text>()
     for index, card in cards {
@@ -1055,8 +1032,8 @@ test "identify names the cards that look like a ring, whatever the neighbor rule
 
     // The ring breaks the last of these rules, where it closes.
     for apart in [Set<(Size, Size)>(), bowl.apart, Set.of([(ring[ring.size - 1], ring[0])])] {
-      write_file("plan", plan_text(Bowl { ..bowl, apart }, names))
-      command = "identify plan {spelled(ring, names)}"
+      write_plan(Bowl { ..bowl, apart })
+      command = "identify plan {spelled(ring)}"
       alone = run_command(command)
       expect alone.exit_code == if model.is_allowed(Bowl { ..bowl, apart }, ring) { 0 } else { 1 }
       expect run_command("{command} --ledger ledger")
@@ -1164,21 +1141,14 @@ test "just the allowed, unused rings are recorded, and issue gives the rest" (se
     with scenarios {
   with_tool(() => {
     var rng = random.new(seed)
-    names = stamps[..4]
-    drawn = model.drawn_bowl(2 + rng.below(2), 1 + rng.below(5), edit rng)
-    bowl = with_retired(drawn, names.size, edit rng)
-    write_file("plan", plan_text(bowl, names))
+    bowl = write_small_plan(max_places: 5, edit rng)
+    given = model.drawn_cards(bowl, rng.below(6), edit rng)
+    write_cards(given)
 
-    // These may share a design, break a rule or have a retired motif.
-    given = List.filled_by(rng.below(6), _ => List.filled_by(bowl.places, _ => Size(rng.below(4))))
-    write_ledger(given.map(ring => spelled(ring, names)))
-    taken = Set.of(given.flat_map(ring => model.views(bowl, ring)))
-    var unused = model.designs(bowl)
-      .filter(design => not model.views(bowl, design).any(view => taken.has(view)))
-
+    var unused = model.unused_designs(bowl, given)
     for _ in 0..8 {
-      ring = List.filled_by(bowl.places, _ => Size(rng.below(bowl.motif_count())))
-      typed = ring.map(motif => names[motif])
+      ring = model.drawn_ring(bowl, edit rng)
+      typed = ring.map(motif => stamps[motif])
       command = "identify plan --ledger ledger {typed.join(",").upper_ascii()}"
       (saved, before) = (read_file("ledger"), recorded())
       usual = run_command(command).stdout
@@ -1203,7 +1173,7 @@ test "just the allowed, unused rings are recorded, and issue gives the rest" (se
 
     expect run_command("issue plan ledger -n {unused.size + 1}").exit_code == 1
     if unused.is_empty() { return }
-    expect issue_and_read(unused.size, 1).map(card => ring_of(card.names, names)).sorted() == unused
+    expect issue_and_read(unused.size, 1).map(card => ring_of(card.names)).sorted() == unused
   })
 }
 

@@ -17,7 +17,7 @@ pub data Sketch {
   mirrors: Pairs,
   apart: Pairs,
   has_reflections: Bool,
-  with_retired_partners: FewMotifs,
+  one_way: FewMotifs,  // Those that have no partner yet get a retired one.
 }
 
 pub fn Sketch.bowl(self) -> Bowl {
@@ -28,27 +28,30 @@ pub fn Sketch.bowl(self) -> Bowl {
     if partners[a] == a and partners[b] == b { partners.swap(a, b) }
   }
 
-  one_way = unpaired(partners).filter(motif => @with_retired_partners.any(other => other == motif))
   max_places = [12, 12, 7, 6][count - 1]  // These give at most 4,096 rings.
-  symmetry =
-    with_retired_partners(Symmetry { partners, has_reflections: @has_reflections }, one_way)
-  known = symmetry.partners.size
-  Bowl {
+  var bowl = Bowl {
     places: (@places - 1) % max_places + 1,
-    symmetry,
-    apart: Set.of(@apart.map(((a, b)) => (Size(a % known), Size(b % known)))),
+    symmetry: Symmetry { partners, has_reflections: @has_reflections },
+    apart: Set(),
   }
+
+  for motif in unpaired(partners) {
+    if @one_way.any(other => other == motif) { _ = add_retired(edit bowl, partner: motif) }
+  }
+
+  known = bowl.symmetry.partners.size
+  bowl.apart = Set.of(@apart.map(((a, b)) => (Size(a % known), Size(b % known))))
+  bowl
 }
 
-// Gives each of these motifs a new partner, which is retired.
-fn with_retired_partners(symmetry: Symmetry, motifs: [Size]) -> Symmetry {
-  var partners = copy symmetry.partners
-  for motif in motifs {
-    partners[motif] = partners.size
-    partners.push(motif)
-  }
-
-  Symmetry { ..symmetry, partners, retired_count: motifs.size }
+// Adds a retired motif and returns it. Its partner, if it has one, mustn't have another.
+fn add_retired(edit bowl: Bowl, partner: Size?) -> Size {
+  retired = bowl.symmetry.partners.size
+  var partners = bowl.symmetry.partners + [retired]
+  if partner is some(other) { partners.swap(other, retired) }
+  retired_count = bowl.symmetry.retired_count + 1
+  bowl.symmetry = Symmetry { ..bowl.symmetry, partners, retired_count }
+  retired
 }
 
 pub fn listed_count(bowl: Bowl) -> Size {
@@ -62,10 +65,23 @@ fn unpaired(partners: [Size]) -> List<Size> { partners.filter(motif => partners[
 pub fn real_bowl(edit rng: Rng) -> Bowl {
   (count, places) = (5 + rng.below(6), 12 + rng.below(25))
   var bowl = drawn_bowl(count, places, edit rng, at_least: 1)
-  one_way = unpaired(bowl.symmetry.partners).filter(_ => rng.below(4) == 0)
-  bowl.symmetry = with_retired_partners(bowl.symmetry, one_way)
-  for retired in count..count + one_way.size {
+  for motif in unpaired(bowl.symmetry.partners).filter(_ => rng.below(4) == 0) {
+    retired = add_retired(edit bowl, partner: motif)
     _ = bowl.apart.add((retired, rng.below(retired + 1)))
+  }
+
+  bowl
+}
+
+// A bowl with four motifs, of which the first `listed` are listed and the rest are retired. Most
+// retired ones are the partner of a motif that had none, and some have a neighbor rule.
+pub fn small_bowl(listed: Size, places: Size, edit rng: Rng) -> Bowl {
+  var bowl = drawn_bowl(listed, places, edit rng)
+  for known in listed..4 {
+    other = rng.below(known)
+    is_paired = bowl.symmetry.partners[other] == other and rng.below(4) > 0
+    retired = add_retired(edit bowl, partner: if is_paired { other } else { none })
+    if rng.below(2) == 0 { _ = bowl.apart.add((rng.below(retired + 1), retired)) }
   }
 
   bowl
@@ -73,7 +89,7 @@ pub fn real_bowl(edit rng: Rng) -> Bowl {
 
 // Draws the partners and the neighbor rules evenly, where generated parameters would lean toward
 // small values. There are `at_least` that many of each.
-pub fn drawn_bowl(count: Size, places: Size, edit rng: Rng, at_least: Size = 0) -> Bowl {
+fn drawn_bowl(count: Size, places: Size, edit rng: Rng, at_least: Size = 0) -> Bowl {
   var order = List.filled_by(count, motif => Size(motif)), partners = copy order
   rng.shuffle(edit order)
   for pair in 0..at_least + rng.below(count / 2 + 1 - at_least) {
@@ -86,6 +102,17 @@ pub fn drawn_bowl(count: Size, places: Size, edit rng: Rng, at_least: Size = 0) 
   }
 
   Bowl { places, symmetry: Symmetry { partners, has_reflections: rng.below(2) == 0 }, apart }
+}
+
+// A ring of listed motifs, which may break a rule.
+pub fn drawn_ring(bowl: Bowl, edit rng: Rng) -> Ring {
+  List.filled_by(bowl.places, _ => Size(rng.below(listed_count(bowl))))
+}
+
+// The rings on some old cards. They may share a design, break a rule or have a retired motif.
+pub fn drawn_cards(bowl: Bowl, count: Size, edit rng: Rng) -> List<Ring> {
+  known = bowl.symmetry.partners.size
+  List.filled_by(count, _ => List.filled_by(bowl.places, _ => Size(rng.below(known))))
 }
 
 pub fn turns(ring: Ring) -> List<Ring> {
@@ -133,6 +160,12 @@ pub fn designs(bowl: Bowl) -> List<Ring> {
   }
 
   found
+}
+
+// A design is used if it looks like any card, whichever stamps that was made with.
+pub fn unused_designs(bowl: Bowl, cards: [Ring]) -> List<Ring> {
+  taken = Set.of(cards.flat_map(card => views(bowl, card)))
+  designs(bowl).filter(design => not views(bowl, design).any(view => taken.has(view)))
 }
 
 // A bowl with no neighbor rules, whose motifs are their own mirror images.
