@@ -1,4 +1,4 @@
-// These tests run the real main on a simulated machine.
+// Helpers for the tests in commands/, which run the real main on a simulated machine.
 import server/scenarios {
   CommandResult, check_all_or_nothing, check_concurrent, read_file, run_command, start_command,
   write_file,
@@ -7,9 +7,10 @@ import ./bowl { Bowl }
 import ./model
 import ./printed_cards { PrintedCard, read_cards }
 import ./reference
+import ./commands/drawn { ring_of, spelled, stamps, write_cards, write_plan, write_small_plan }
 
 // This has four designs, which are few enough to check by hand.
-const small_plan = """
+pub const small_plan = """
   places 4
   motifs lotus left right
   mirror left right
@@ -18,155 +19,7 @@ const small_plan = """
   apart left left
   """
 
-fn with_tool(scene: fn()) {
-  scenarios.run(main, autostart: false, files: [("plan", small_plan)], scene)
-}
-
-fn printed(lines: Str) -> CommandResult { CommandResult { stdout: lines + "\n" } }
-
-fn failed(exit_code: u8, message: Str) -> CommandResult {
-  CommandResult { exit_code, stderr: "bowl: {message}\n" }
-}
-
-// Each card is its motifs' names, with spaces between.
-fn write_ledger(cards: [Text], file: Str = "ledger") {
-  quoted = cards.map(card => "\"{card}\"")
-  write_file(file, "\{\"cards\": [{quoted.join(", ")}]}")
-}
-
-fn recorded() -> List<Text> {
-  Ledger.decode(read_file("ledger") else panic("there's no ledger")).cards
-}
-
-test "count shows the rules, Burnside's average and the groups" with scenarios {
-  with_tool(() => {
-    expect run_command("count plan") == printed("""
-      4 places, 3 motifs. Rotations and reflections count as the same design.
-      Kept apart: lotus and lotus
-      Kept apart: left and left
-      Kept apart: right and right (the mirror image of a rule)
-
-      Symmetry                   How many  Rings that each leaves unchanged
-      no turn                           1                                18
-      2-fold turn                       1                                 6
-      4-fold turn                       2                                 0
-      mirror through two places         2                                 2
-      mirror through two gaps           2                                 2
-      Distinct designs: 32 / 8 = 4
-
-      Repeats    Designs  Own mirror image
-      no repeat        2                 1
-      2 times          2                 1
-      4 times          0                 0
-      total            4
-      """)
-  })
-}
-
-test "list numbers the standard forms" with scenarios {
-  with_tool(() => {
-    expect run_command("list plan") == printed("""
-      1\tlotus left lotus left
-      2\tlotus left lotus right
-      3\tlotus left right left
-      4\tleft right left right
-      """)
-    expect run_command("list plan --from 4") == printed("4\tleft right left right")
-    expect run_command("list plan --from 2 --limit 1") == CommandResult {
-      stdout: "2\tlotus left lotus right\n",
-      stderr: "bowl: that's up to number 2, of 4 designs; see --from and --limit\n",
-    }
-
-    expect run_command("list plan --from 5")
-      == failed(1, "there's no design 5, since the plan has 4 designs")
-    expect run_command("list plan --from 0").exit_code == 1
-    expect run_command("list plan --limit 0").exit_code == 2
-  })
-}
-
-test "list starts from a number with commas" with scenarios {
-  with_tool(() => {
-    write_file("plan", "places 6\nmotifs lotus wave cloud bat peony\n")
-    result = run_command("list plan --from 1,000 --limit 2")
-    expect result.exit_code == 0
-    expect result.stdout
-      == "1000\tlotus cloud wave lotus peony bat\n1001\tlotus cloud wave lotus peony peony\n"
-    expect run_command("list plan --from 001000 --limit 2") == result
-  })
-}
-
-test "the total that count prints is the last number that list takes" with scenarios {
-  with_tool(() => {
-    write_file("plan", "places {each(3, 4, 5, 6, 7, 22)}\nmotifs {stamps.join(" ")}")
-    counts = run_command("count plan").stdout
-    total = counts.words().last() else panic("the total comes last")
-    result = run_command("list plan --from {total}")
-    expect result.exit_code == 0 and result.stdout.lines().size == 1
-    expect result.stdout.starts_with("{total.replace(",", "")}\tcrane crane")
-  })
-}
-
-test "list reads a number of any size, with or without commas" with scenarios {
-  with_tool(() => {
-    (first, groups) = (each("5", "50", "500"), each(0, 1, 2, 7, 2000))
-    expect run_command("list plan --from {first}{each(",012", "012").repeat(groups)}")
-      == failed(1, "there's no design {first}{"012".repeat(groups)}, since the plan has 4 designs")
-  })
-}
-
-test "list refuses commas that count wouldn't print" with scenarios {
-  with_tool(() => {
-    for number in [
-      "1,00", "1000,000", "1,000000", "1,0000", "10,00", "1,00,000", "1,,000", ",100", "100,", ",",
-      "0,001", "01,000", "1，000", "1、000", "+1,000", "-1,000", "1,000.0", "1, 000", "",
-    ] {
-      result = run_command("list plan '--from={number}'")
-      expect result.exit_code == 2 and result.stdout == ""
-      expect result.stderr.starts_with("bowl: --from must be a whole number")
-    }
-  })
-}
-
-test "list shows the chosen rows under their usual numbers" with scenarios {
-  with_tool(() => {
-    write_file("plan", "places 6\nmotifs lotus wave\nreflections different\n")
-    expect run_command("list plan --repeats 3,2,3 --from 7 --limit {each(2, 3)}")
-      == printed("10\tlotus wave lotus wave lotus wave\n12\tlotus wave wave lotus wave wave")
-    expect run_command("list plan --repeats 2,3 --from 7 --limit 1") == CommandResult {
-      stdout: "10\tlotus wave lotus wave lotus wave\n",
-      stderr: "bowl: that's up to number 10, of 14 designs; see --from and --limit\n",
-    }
-  })
-}
-
-test "list chooses by mirror image, even if reflections are different" with scenarios {
-  with_tool(() => {
-    write_file(
-      "plan",
-      """
-        places 4
-        motifs lotus fish-left fish-right
-        mirror fish-left fish-right
-        apart fish-left fish-left
-        reflections different
-        """,
-    )
-    mirrored = run_command("list plan --mirror yes")
-    expect mirrored == printed("""
-      1\tlotus lotus lotus lotus
-      4\tlotus lotus fish-left fish-right
-      5\tlotus lotus fish-right fish-left
-      8\tlotus fish-left lotus fish-right
-      15\tfish-left fish-right fish-left fish-right
-      """)
-    expect run_command("list plan --mirror no").stdout.lines()
-      == run_command("list plan").stdout
-        .lines()
-        .filter(line => not mirrored.stdout.lines().has(line))
-  })
-}
-
-const pond_rules = """
+pub const pond_rules = """
   motifs lotus wave cloud fish-left fish-right
   mirror fish-left fish-right
   apart lotus lotus
@@ -174,28 +27,37 @@ const pond_rules = """
   reflections same
   """
 
-test "list finds a rare group among trillions of designs" with scenarios {
-  with_tool(() => {
-    write_file("plan", "places 24\n{pond_rules}")
-    first = "lotus wave wave fish-left wave fish-right wave wave"
-    second = "lotus wave wave fish-right lotus fish-left wave wave"
-    result = run_command("list plan --repeats 3 --mirror yes --from 5,000,000,000,000 --limit 2")
-    expect result.exit_code == 0
-    expect result.stdout
-      == "5039369320661\t{first} {first} {first}\n5570832672111\t{second} {second} {second}\n"
-  })
+pub fn with_tool(scene: fn()) {
+  scenarios.run(main, autostart: false, files: [("plan", small_plan)], scene)
 }
 
-test "list prints nothing if nothing matches, but still needs a design's number" with scenarios {
-  with_tool(() => {
-    expect run_command("list plan --repeats 4") == CommandResult {}
-    expect run_command("list plan --repeats 1 --from 4") == CommandResult {}
-    expect run_command("list plan --repeats 4 --from 5")
-      == failed(1, "there's no design 5, since the plan has 4 designs")
+pub fn printed(lines: Str) -> CommandResult { CommandResult { stdout: lines + "\n" } }
 
-    write_file("plan", "places 2\nmotifs lotus\napart lotus lotus")
-    expect run_command("list plan --mirror yes") == CommandResult {}
-  })
+pub fn failed(exit_code: u8, message: Str) -> CommandResult {
+  CommandResult { exit_code, stderr: "bowl: {message}\n" }
+}
+
+// Each card is its motifs' names, with spaces between.
+pub fn write_ledger(cards: [Text], file: Str = "ledger") {
+  quoted = cards.map(card => "\"{card}\"")
+  write_file(file, "\{\"cards\": [{quoted.join(", ")}]}")
+}
+
+pub fn recorded() -> List<Text> {
+  Ledger.decode(read_file("ledger") else panic("there's no ledger")).cards
+}
+
+// Issues cards, expects the ledger to gain just what was printed, and returns what was.
+pub fn issue_and_read(wanted: Int, seed: u8, options: Str = "") -> List<PrintedCard> {
+  before = recorded()
+  result = run_command("issue plan ledger -n {wanted} --seed {seed} {options}")
+  expect result.exit_code == 0 and result.stderr == ""
+
+  cards = read_cards(result.stdout)
+  expect cards.map(card => card.number) == List.filled_by(wanted, at => before.size + at + 1)
+  expect recorded() == before + cards.map(card => card.names.join(" "))
+  expect run_command("reprint plan ledger {cards.map(card => "{card.number}").join(" ")}") == result
+  cards
 }
 
 test "a choice that isn't the plan's rows, or yes or no, is refused" with scenarios {
@@ -345,44 +207,6 @@ test "a card that goes round six times takes nothing from those that go round th
   })
 }
 
-// Some are wide, some start others, and one looks like a place's number.
-const stamps: List<Text> = [
-  "莲花", "fish", "fish-left", "7", "Café", "云", "Card", "wave", "x", "crane",
-]
-
-// If there are more motifs than names, the last ones get made-up names.
-fn write_plan(bowl: Bowl, given: [Text] = stamps) {
-  (count, names) = (bowl.motif_count(), given + given.map(name => "old-{name}"))
-  var text = "places {bowl.places}\nmotifs {names[..count].join(" ")}\n"
-  for name in names[count..bowl.symmetry.partners.size] { text.add("retired {name}\n") }
-  for a, b in bowl.symmetry.partners {
-    if a < b { text.add("mirror {names[a]} {names[b]}\n") }
-  }
-
-  for (a, b) in bowl.apart { text.add("apart {names[a]} {names[b]}\n") }
-  if bowl.symmetry.has_reflections { text.add("reflections same\n") }
-  write_file("plan", text)
-}
-
-fn spelled(ring: Ring) -> Text { ring.map(motif => stamps[motif]).join(" ") }
-
-fn ring_of(card: [Text], names: [Text] = stamps) -> Ring {
-  card.map(name => names.find(name) else panic("a card has a name that isn't a stamp's"))
-}
-
-// Issues cards, expects the ledger to gain just what was printed, and returns what was.
-fn issue_and_read(wanted: Int, seed: u8, options: Str = "") -> List<PrintedCard> {
-  before = recorded()
-  result = run_command("issue plan ledger -n {wanted} --seed {seed} {options}")
-  expect result.exit_code == 0 and result.stderr == ""
-
-  cards = read_cards(result.stdout)
-  expect cards.map(card => card.number) == List.filled_by(wanted, at => before.size + at + 1)
-  expect recorded() == before + cards.map(card => card.names.join(" "))
-  expect run_command("reprint plan ledger {cards.map(card => "{card.number}").join(" ")}") == result
-  cards
-}
-
 fn repetition_of(ring: Ring) -> Text {
   repeats = model.repeats(ring)
   unit = (ring.size / repeats).with_noun("motif", "motifs")
@@ -392,15 +216,6 @@ fn repetition_of(ring: Ring) -> Text {
     "A unit of {unit} goes round {repeats} times."
   }
 }
-
-// Writes a plan that lists two or three of the first four stamps, and retires the rest of them.
-fn write_small_plan(max_places: Size, edit rng: random.Rng) -> Bowl {
-  bowl = model.small_bowl(2 + rng.below(2), 1 + rng.below(max_places), edit rng)
-  write_plan(bowl)
-  bowl
-}
-
-fn write_cards(cards: [Ring]) { write_ledger(cards.map(card => spelled(card))) }
 
 // Each day the educator may reorder, retire or bring back motifs, and change partners and rules.
 test "printed cards are new designs with the right numbers, as the plan is edited" (seed: Int)
@@ -432,53 +247,6 @@ test "printed cards are new designs with the right numbers, as the plan is edite
         given.push(card.names)
       }
     }
-  })
-}
-
-test "count takes away one design for cards that share it, and none for the rest" with scenarios {
-  with_tool(() => {
-    write_file("plan", "places 4\nmotifs lotus wave cloud\napart lotus lotus\nretired crane\n")
-    write_ledger([
-      "lotus wave lotus wave",
-      "wave lotus wave lotus",
-      "lotus lotus wave cloud",
-      "lotus wave cloud cloud",
-      "cloud cloud cloud cloud",
-      "crane wave wave wave",
-      "wave wave wave",
-    ])
-    saved = read_file("ledger")
-    expect run_command("count plan --ledger ledger") == printed("""
-      4 places, 3 motifs. Rotations count as the same design.
-      Kept apart: lotus and lotus
-
-      Symmetry     How many  Rings that each leaves unchanged
-      no turn             1                                56
-      2-fold turn         1                                 8
-      4-fold turn         2                                 2
-      Distinct designs: 68 / 4 = 17
-
-      Repeats    Designs
-      no repeat       12
-      2 times          3
-      4 times          2
-      total           17
-
-      Unused     Designs  Own mirror image
-      no repeat       11                 8
-      2 times          2                 2
-      4 times          1                 1
-      total           14                11
-      """)
-    expect read_file("ledger") == saved
-  })
-}
-
-test "count prints nothing if the ledger is missing or bad" with scenarios {
-  with_tool(() => {
-    write_file("damaged", `{"cards":["lotus`)
-    result = run_command("count plan --ledger {each("missing", "damaged")}")
-    expect result.exit_code == 2 and result.stdout == "" and read_file("missing") is none
   })
 }
 
