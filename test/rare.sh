@@ -2,20 +2,14 @@
 # With 24 places, ten motifs and a few rules, the built program, $PROGRAM, has ten seconds for 30
 # cards or 50 lines, however rare they are. It runs in an empty folder.
 set -eu
-
-bowl() { timeout 10 "$PROGRAM" "$@"; }
+. "$(dirname "$0")/timing.sh"
 
 for reflections in same different; do
   printf 'places 24\nmotifs 0 1 2 3 4 5 6 7 8 9\nreflections %s\n' "$reflections" > plan
   printf 'mirror 1 2\napart 0 0\napart 1 3\napart 4 5\n' >> plan
 
-  for choice in '--mirror yes' '--mirror no' '--repeats 3,4,6' '--repeats 2 --mirror yes' \
-      '--repeats 4 --mirror no' '--repeats 8,12,24'; do
-    bowl issue plan "$reflections.json" --new --cards 30 $choice > cards
-    [ "$(grep -c '|  Card ' cards)" -eq 30 ]
-    bowl list plan --from 1,000,000,000,000,000,000,000 $choice > lines 2> note
-    [ "$(wc -l < lines)" -eq 50 ]
-  done
+  time_choices plan "$reflections.json" '--mirror yes' '--mirror no' '--repeats 3,4,6' \
+    '--repeats 2 --mirror yes' '--repeats 4 --mirror no' '--repeats 8,12,24'
 
   # This ledger has every unit of four motifs, six times round, except for the turns of one.
   {

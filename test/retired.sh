@@ -2,8 +2,7 @@
 # With 24 places and ten motifs, the built program, $PROGRAM, has ten seconds for 30 cards or 50
 # lines, however many of the motifs have retired partners. It runs in an empty folder.
 set -eu
-
-bowl() { timeout 10 "$PROGRAM" "$@"; }
+. "$(dirname "$0")/timing.sh"
 
 for one_way in '9' '0 4' '0 3 4 5 6 7 8 9'; do
   printf 'places 24\nmotifs 0 1 2 3 4 5 6 7 8 9\nreflections same\n' > plan
@@ -12,10 +11,6 @@ for one_way in '9' '0 4' '0 3 4 5 6 7 8 9'; do
     printf '%s\n' "retired old$motif" "mirror $motif old$motif" "apart 2 old$motif" >> plan
   done
 
-  for choice in '' '--mirror yes' '--mirror no' '--repeats 3,4,6' '--repeats 2 --mirror no'; do
-    bowl issue plan "$one_way.json" --new --cards 30 $choice > cards
-    [ "$(grep -c '|  Card ' cards)" -eq 30 ]
-    bowl list plan --from 1,000,000,000,000,000,000,000 $choice > lines 2> note
-    [ "$(wc -l < lines)" -eq 50 ]
-  done
+  time_choices plan "$one_way.json" '' '--mirror yes' '--mirror no' '--repeats 3,4,6' \
+    '--repeats 2 --mirror no'
 done
