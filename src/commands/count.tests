@@ -27,6 +27,34 @@ test "count shows the rules, Burnside's average and the groups" with scenarios {
   })
 }
 
+test "count handles a ring of one place, which touches itself" with scenarios {
+  with_tool(() => {
+    write_file(
+      "plan",
+      """
+        places 1
+        motifs lotus wave fish-left fish-right
+        mirror fish-left fish-right
+        apart lotus lotus
+        reflections same
+        """,
+    )
+    expect run_command("count plan") == printed("""
+      1 place, 4 motifs. Rotations and reflections count as the same design.
+      Kept apart: lotus and lotus
+
+      Symmetry                          How many  Rings that each leaves unchanged
+      no turn                                  1                                 3
+      mirror through a place and a gap         1                                 1
+      Distinct designs: 4 / 2 = 2
+
+      Repeats    Designs  Own mirror image
+      no repeat        2                 1
+      total            2
+      """)
+  })
+}
+
 test "count takes away one design for cards that share it, and none for the rest" with scenarios {
   with_tool(() => {
     write_file("plan", "places 4\nmotifs lotus wave cloud\napart lotus lotus\nretired crane\n")

@@ -234,6 +234,83 @@ test "with nothing chosen, a seed gives the cards that earlier versions gave" wi
   })
 }
 
+test "with a choice, a seed gives the cards that earlier versions gave" with scenarios {
+  with_tool(() => {
+    choice = "--repeats 1 --mirror yes"
+    write_file("plan", "places 6\nmotifs a b c")
+    write_ledger(["a a a a a b"])
+    expect issue_and_read(3, 5, choice).map(card => card.names.join(" "))
+      == ["b b b b c c", "a b b b b b", "a b b a c c"]
+
+    // So few designs are shuffled, and not guessed.
+    write_file("plan", "places 4\nmotifs a b c")
+    write_ledger(["a a a b"])
+    expect issue_and_read(6, 5, choice).map(card => card.names.join(" "))
+      == ["a b a c", "a c b c", "a b c b", "b b c c", "b c c c", "a b b b"]
+  })
+}
+
+test "a seed gives the same printed cards as before, with partners and wide names" with scenarios {
+  with_tool(() => {
+    write_file(
+      "plan",
+      """
+        places 5
+        motifs 莲花 wave fish-left fish-right
+        mirror fish-left fish-right
+        apart 莲花 莲花
+        reflections same
+        """,
+    )
+    expect run_command("issue plan ledger --new --cards 2 --seed 7") == printed("""
+      +----------------------------------------+
+      |  Card 1                                |
+      |  Design 25                             |
+      |      of 90                             |
+      |                                        |
+      |               莲花                     |
+      |                 1                      |
+      |    fish-left 5     2 wave              |
+      |   fish-right 4     3 fish-left         |
+      |                                        |
+      |  Stamp clockwise, as seen from above.  |
+      |  The pattern doesn't repeat.           |
+      +----------------------------------------+
+
+      +----------------------------------------+
+      |  Card 2                                |
+      |  Design 53                             |
+      |      of 90                             |
+      |                                        |
+      |               莲花                     |
+      |                 1                      |
+      |   fish-right 5     2 fish-left         |
+      |    fish-left 4     3 fish-right        |
+      |                                        |
+      |  Stamp clockwise, as seen from above.  |
+      |  The pattern doesn't repeat.           |
+      |  Mirror line: through place 1.         |
+      +----------------------------------------+
+      """)
+    expect run_command("issue plan ledger --mirror yes --seed 7") == printed("""
+      +----------------------------------------+
+      |  Card 3                                |
+      |  Design 67                             |
+      |      of 90                             |
+      |                                        |
+      |               wave                     |
+      |                 1                      |
+      |   fish-right 5     2 wave              |
+      |         wave 4     3 fish-left         |
+      |                                        |
+      |  Stamp clockwise, as seen from above.  |
+      |  The pattern doesn't repeat.           |
+      |  Mirror line: between places 1 and 2.  |
+      +----------------------------------------+
+      """)
+  })
+}
+
 // With the same seed, the two would pick the same designs if either missed the other's cards.
 test "two runs at once act as if one ran after the other" with scenarios {
   with_tool(() => {

@@ -80,6 +80,44 @@ test "--record says why it refuses a used design, or a ring that breaks a rule" 
   })
 }
 
+test "a refused ring names every card that has its design, and adds none" with scenarios {
+  with_tool(() => {
+    write_file(
+      "plan",
+      """
+        places 4
+        motifs lotus wave fish-left fish-right
+        mirror fish-left fish-right
+        apart wave wave
+        reflections same
+        """,
+    )
+    write_ledger([
+      "wave fish-left lotus lotus",
+      "wave lotus fish-left wave",
+      "lotus fish-right wave lotus",
+    ])
+    expect run_command("identify plan --ledger ledger --record fish-right wave lotus lotus")
+      == CommandResult {
+        ..printed("""
+          Standard form: lotus lotus wave fish-left
+          That's your ring from place 4, read counterclockwise, in a mirror.
+          The pattern doesn't repeat.
+          Design 4 of 34
+          Issued as card 1 and card 3.
+          """),
+        exit_code: 1,
+        stderr: "bowl: the ring's design is already on a card. Nothing was recorded\n",
+      }
+
+    // One card that can't be reprinted stops the others too.
+    expect run_command("reprint plan ledger 1 2")
+      == failed(1, "card 2 no longer fits the plan: wave lotus fish-left wave")
+    expect run_command("reprint plan ledger 4")
+      == failed(1, "there's no card 4, since the ledger has 3 cards")
+  })
+}
+
 test "just the allowed, unused rings are recorded, and issue gives the rest" (seed: Int)
     with scenarios {
   with_tool(() => {

@@ -1,5 +1,5 @@
 // How each command treats a retired motif and its partner.
-import server/scenarios { run_command, write_file }
+import server/scenarios { CommandResult, run_command, write_file }
 import ../main { failed, printed, recorded, with_tool, write_ledger }
 
 const one_way_plan = """
@@ -53,6 +53,31 @@ test "a motif whose partner is retired matches --mirror no" with scenarios {
       22\twave fish-right wave fish-right
       24\tfish-right fish-right fish-right fish-right
       """)
+  })
+}
+
+test "list keeps the usual numbers when it chooses among rings with a retired partner"
+    with scenarios {
+  with_tool(() => {
+    write_file(
+      "plan",
+      """
+        places 6
+        motifs lotus wave fish-right
+        mirror fish-right fish-left
+        apart lotus fish-left
+        reflections same
+        retired fish-left
+        """,
+    )
+    expect run_command("list plan --mirror no --from 9 --limit 3") == CommandResult {
+      ..printed("""
+        10\tlotus lotus wave wave fish-right wave
+        11\tlotus lotus wave fish-right wave wave
+        12\tlotus lotus wave fish-right fish-right wave
+        """),
+      stderr: "bowl: that's up to number 12, of 38 designs; see --from and --limit\n",
+    }
   })
 }
 
