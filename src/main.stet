@@ -9,6 +9,7 @@ import ./burnside
 import ./cards
 import ./catalog { Catalog }
 import ./census { Census }
+import ./characters
 import ./choice { Choice }
 import ./ledger { Card, Ledger, Unavailable, UnknownMotif, are_known, is_issue }
 import ./picking { TooFewLeft, Unused }
@@ -179,10 +180,10 @@ fn decode_ledger(file: cli.File, saved: [u8]) -> Ledger {
 }
 
 fn unknown_motif(unknown: UnknownMotif) -> Failure {
-  advice = if plan.has_comment_mark(unknown.name) {
+  advice = if characters.has_comment_mark(unknown.name) {
     "No plan can list or retire a name with a comment mark, so change it in the ledger"
-  } else if plan.has_no_width(unknown.name) {
-    "No plan can list or retire a name with no width ({plan.code_points(unknown.name)}), "
+  } else if characters.has_no_width(unknown.name) {
+    "No plan can list or retire a name with no width ({characters.code_points(unknown.name)}), "
       + "so change it in the ledger"
   } else {
     "If it's mistyped, correct it in the ledger. If you renamed it, rename it in the ledger too. "

@@ -1,15 +1,15 @@
 // Reads the educator's plan, which README.md describes, and gives motifs their names.
 import unicode
 import ./bowl { Bowl, Places }
+import ./characters { is_name }
+import ./plan_lines { Line, lines_with, missing, read_lines, single_line }
 import ./rings { Motif, Ring, Symmetry }
-import ./words { has_words, is_word, join_words, split_words }
+import ./words { has_words, join_words }
 
 pub type Plan { pub readonly bowl: Bowl, names: Names, retired: Names, mirrors: Mirrors }
   claim @names.written.size == @bowl.motif_count()
   claim @names.are_apart_from(@retired)
   claim @mirrors.agree_with(@names, @retired, @bowl.symmetry)
-
-pub data PlanError { line_number: Int?, message: Text }
 
 pub fn Plan.name(self, motif: Motif) -> Str { @names.written[motif] }
 
@@ -146,18 +146,6 @@ spec fn is_same_name(a: Str, b: Str) -> Bool {
 // A proof has to be told that making a key didn't run out of memory.
 spec fn has_key(name: Str) -> Bool { unicode.name_key(name) returns _ }
 
-spec fn is_name(text: Str) -> Bool {
-  is_word(text)
-    and not text.contains("#")
-    and not text.contains("＃")
-    and any c in text.chars { has_width(c) }
-}
-
-// A terminal gives a column to a soft hyphen or a Hangul filler, but an editor may show nothing.
-fn has_width(c: Char) -> Bool {
-  unicode.char_width(c) > 0 and not unicode.is_default_ignorable(c)
-}
-
 type Names { written: List<Text> = [], by_key: Map<Text, Motif> = Map() }
   claim every name in @written { is_name(name) }
   claim every motif, name in @written {
@@ -203,30 +191,14 @@ spec fn Mirrors.agree_with(self, in_use: Names, retired: Names, symmetry: Symmet
   }
 }
 
-table Keyword | usage: Str {
-  places      | "'places' takes one whole number, 1 or more"
-  motifs      | "'motifs' takes one name or more"
-  mirror      | "'mirror' takes two motifs"
-  apart       | "'apart' takes two motifs"
-  reflections | "'reflections' takes 'same' or 'different'"
-  retired     | "'retired' takes one name or more"
+fn read_pair(line: Line, in_use: Names, retired: Names) -> (Motif, Motif) {
+  [a, b] = line.words else fail line.misused()
+  (read_motif(line, in_use, retired, a), read_motif(line, in_use, retired, b))
 }
 
-type Line { number: Int, keyword: Keyword, words: List<Text> }
-  claim every word in @words { is_name(word) }
-
-fn Line.error(self, message: Str) -> PlanError { PlanError { line_number: @number, message } }
-
-fn Line.misused(self) -> PlanError { @error(@keyword.usage) }
-
-fn Line.pair(self, in_use: Names, retired: Names) -> (Motif, Motif) {
-  [a, b] = @words else fail @misused()
-  (@motif(in_use, retired, a), @motif(in_use, retired, b))
-}
-
-fn Line.motif(self, in_use: Names, retired: Names, name: Str) -> Motif {
+fn read_motif(line: Line, in_use: Names, retired: Names, name: Str) -> Motif {
   find_known(in_use, retired, name)
-    else fail @error("'{name}' isn't on a 'motifs' or 'retired' line")
+    else fail line.error("'{name}' isn't on a 'motifs' or 'retired' line")
 }
 
 // The lines may come in any order.
@@ -237,7 +209,7 @@ pub fn parse(text: Str) -> Plan {
   retired = read_retired(lines, names)
   mirrors = read_mirrors(lines, names, retired)
   symmetry = symmetry_of(names, retired, mirrors, read_reflections(lines))
-  apart = Set.of(lines_with(lines, :apart).map(line => line.pair(names, retired)))
+  apart = Set.of(lines_with(lines, :apart).map(line => read_pair(line, names, retired)))
   Plan { bowl: Bowl { places, symmetry, apart }, names, retired, mirrors }
 }
 
@@ -250,96 +222,6 @@ fn symmetry_of(in_use: Names, retired: Names, mirrors: Mirrors, has_reflections:
   })
 
   Symmetry { partners, has_reflections, retired_count: retired.written.size }
-}
-
-fn read_lines(text: Str) -> List<Line> {
-  var lines = List<Line>()
-  for index, line in with_line_feeds(text.trim_prefix("\u{feff}")).lines() {
-    number = index + 1
-    words = words_before_comment(number, line)
-    first = words.first() else continue
-    keyword = Keyword.from_name(first.lower_ascii()) else {
-      known = Keyword.all.map(keyword => keyword.name).join(", ")
-      fail PlanError { line_number: number, message: "'{first}' isn't one of: {known}" }
-    }
-
-    lines.push(Line { number, keyword, words: copy words[1..] })
-  }
-
-  lines
-}
-
-// Pasted text may end a line in any of these ways. CR LF goes first, so that it counts only once.
-fn with_line_feeds(text: Str) -> Text {
-  var plain = copy text
-  for end in ["\r\n", "\r", "\u{b}", "\u{c}", "\u{85}", "\u{2028}", "\u{2029}"] {
-    plain = plain.replace(end, "\n")
-  }
-
-  plain
-}
-
-fn words_before_comment(number: Int, line: Str) -> List<Text> {
-  claim if succeeds {
-    every word in result { is_name(word) }
-  }
-
-  // They're the line's first words, each whole, and what's left out starts with a comment mark.
-  claim every all: List<Text> {
-    if succeeds and has_words(line, all) {
-      result.size <= all.size
-        and result == all[..result.size]
-        and if all.get(result.size) is some(next) {
-          next.starts_with("#") or next.starts_with("＃")
-        }
-    }
-  }
-
-  var words = split_words(line)
-  if words.find_where(word => starts_comment(word)) is some(at) { words.truncate(at) }
-  if words.first_where(word => has_comment_mark(word)) is some(word) {
-    fail PlanError {
-      line_number: number,
-      message: "'{word}' has a comment mark in it. To start a comment, put a space before the mark",
-    }
-  }
-
-  if words.any(word => word.char_list().any(c => c.is_unsafe_to_print())) {
-    fail PlanError { line_number: number, message: "the line has a control character" }
-  }
-
-  if words.find_where(word => has_no_width(word)) is some(at) {
-    fail PlanError {
-      line_number: number,
-      message: "word {at + 1} has only characters with no width ({code_points(words[at])})",
-    }
-  }
-
-  words
-}
-
-pub fn has_no_width(word: Str) -> Bool { not word.char_list().any(c => has_width(c)) }
-
-pub fn code_points(word: Str) -> Text {
-  word.char_list().map(c => "U+{Int(c).hex(4).upper_ascii()}").join(" ")
-}
-
-fn starts_comment(word: Str) -> Bool { word.starts_with("#") or word.starts_with("＃") }
-
-pub fn has_comment_mark(word: Str) -> Bool { word.contains("#") or word.contains("＃") }
-
-fn lines_with(lines: [Line], keyword: Keyword) -> List<Line> {
-  lines.filter(line => line.keyword == keyword)
-}
-
-fn single_line(lines: [Line], keyword: Keyword) -> Line? {
-  found = lines_with(lines, keyword)
-  if found.get(1) is some(second) { fail second.error("'{keyword.name}' is given twice") }
-  found.first()
-}
-
-fn missing(keyword: Keyword) -> PlanError {
-  PlanError { line_number: none, message: "there's no '{keyword.name}' line" }
 }
 
 fn read_names(lines: [Line]) -> Names {
@@ -390,7 +272,7 @@ fn read_mirrors(lines: [Line], in_use: Names, retired: Names) -> Mirrors {
   known = in_use.written + retired.written
   var mirrors = Mirrors {}
   for line in lines_with(lines, :mirror) {
-    (first, second) = line.pair(in_use, retired)
+    (first, second) = read_pair(line, in_use, retired)
     (a, b) = (known[first], known[second])
     for (name, partner) in [(a, b), (b, a)] {
       earlier = mirrors.by_key.get_or_insert(unicode.name_key(name), partner)

@@ -1,4 +1,5 @@
 import random
+import ./words { split_words }
 
 test "reads every kind of line, in any order" {
   plan = parse("""
