@@ -12,7 +12,7 @@ pub data Bowl {
 }
 
 // Retired motifs aren't counted.
-pub fn Bowl.motif_count(self) -> Size { @symmetry.listed_count() }
+pub fn Bowl.listed_count(self) -> Size { @symmetry.listed_count() }
 
 pub fn Bowl.with_reflections(self) -> Bowl {
   Bowl { ..self, symmetry: Symmetry { ..@symmetry, has_reflections: true } }
@@ -51,7 +51,7 @@ pub spec fn Bowl.keeps_the_rules(self, ring: [Motif]) -> Bool {
 // Whether the ring may go on a card.
 pub spec fn Bowl.allows(self, ring: [Motif]) -> Bool {
   ring.size == @places
-    and (every motif in ring { motif < @motif_count() })
+    and (every motif in ring { motif < @listed_count() })
     and @keeps_the_rules(ring)
 }
 
@@ -76,5 +76,5 @@ pub fn Bowl.first_clash(self, ring: [Motif]) -> Size? {
 pub fn Bowl.is_design(self, ring: [Motif]) -> Bool {
   claim result == @allows(ring)
 
-  ring.size == @places and ring.all(motif => motif < @motif_count()) and @first_clash(ring) is none
+  ring.size == @places and ring.all(motif => motif < @listed_count()) and @first_clash(ring) is none
 }

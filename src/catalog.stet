@@ -77,7 +77,7 @@ pub fn Catalog.design(self, number: Nat) -> Ring {
 // halving the dictionary, and skips each half that has none of those numbers.
 pub fn Catalog.each_design<E>(self, first: Nat, last: Nat, visit: fn(Nat, Ring) fails E) {
   longest_unit = @choice.longest_unit(@bowl.places)
-  whole = Section { low: 0, high: @bowl.motif_count(), before: Nat.zero(), through: @total }
+  whole = Section { low: 0, high: @bowl.listed_count(), before: Nat.zero(), through: @total }
   var pending: List<Section> = [whole]
   while pending.pop() is some(section) {
     if not section.has_any_of(first, last) { continue }
@@ -86,7 +86,7 @@ pub fn Catalog.each_design<E>(self, first: Nat, last: Nat, visit: fn(Nat, Ring) 
       ring = List.filled_by(@bowl.places, at => section.prefix[at % section.period])
       visit(section.through, ring)
     } else if section.high - section.low == 1 {
-      pending.push(section.extended(@bowl.motif_count()))
+      pending.push(section.extended(@bowl.listed_count()))
     } else {
       middle = (section.low + section.high) / 2
       split = @count_before(section.prefix + [middle])
@@ -144,9 +144,9 @@ fn Section.has_any_of(self, first: Nat, last: Nat) -> Bool {
 // Moves the one motif that can come next into the prefix. In a standard form, the motif after that
 // can't be lower than the one that continues the period, and any higher one ends a Lyndon word. So
 // every floor that `each_design` makes is one.
-fn Section.extended(self, motif_count: Size) -> Section {
+fn Section.extended(self, listed_count: Size) -> Section {
   prefix = @prefix + [@low]
   keeps_period = @period > 0 and @low == @prefix[@prefix.size - @period]
   period = if keeps_period { @period } else { prefix.size }
-  Section { ..self, prefix, period, low: prefix[prefix.size - period], high: motif_count }
+  Section { ..self, prefix, period, low: prefix[prefix.size - period], high: listed_count }
 }

@@ -71,7 +71,7 @@ test "numbers lead to the reference's designs on real bowls" (seed: Int) {
 // Designs that are drawn by number almost never repeat, or look the same in a mirror, or start with
 // a late motif. Those are the hard ones to number, so this makes rings that do, or very nearly do.
 fn patterned_ring(bowl: Bowl, edit rng: Rng) -> Ring {
-  count = bowl.motif_count()
+  count = bowl.listed_count()
   lowest = rng.below(count)
   sizes = burnside.divisors(bowl.places)
   unit = List.filled_by(

@@ -12,7 +12,7 @@ type FewMotifs = List<SmallMotif> where it.size <= 2
 
 // The generated description of a bowl that's small enough for the model.
 pub data Sketch {
-  motif_count: MotifCount,
+  listed_count: MotifCount,
   places: SmallPlaces,
   mirrors: Pairs,
   apart: Pairs,
@@ -21,7 +21,7 @@ pub data Sketch {
 }
 
 pub fn Sketch.bowl(self) -> Bowl {
-  count = @motif_count
+  count = @listed_count
   var partners = List.filled_by(count, motif => Size(motif))
   for (first, second) in @mirrors {
     (a, b) = (first % count, second % count)
@@ -169,8 +169,8 @@ pub fn unused_designs(bowl: Bowl, cards: [Ring]) -> List<Ring> {
 }
 
 // A bowl with no neighbor rules, whose motifs are their own mirror images.
-pub fn plain_bowl(motif_count: Size, places: Size, has_reflections: Bool) -> Bowl {
-  partners = List.filled_by(motif_count, motif => Size(motif))
+pub fn plain_bowl(listed_count: Size, places: Size, has_reflections: Bool) -> Bowl {
+  partners = List.filled_by(listed_count, motif => Size(motif))
   Bowl { places, symmetry: Symmetry { partners, has_reflections }, apart: Set() }
 }
 

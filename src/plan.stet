@@ -7,7 +7,7 @@ import ./rings { Motif, Ring, Symmetry }
 import ./words { has_words, join_words }
 
 pub type Plan { pub readonly bowl: Bowl, names: Names, retired: Names, mirrors: Mirrors }
-  claim @names.written.size == @bowl.motif_count()
+  claim @names.written.size == @bowl.listed_count()
   claim @names.are_apart_from(@retired)
   claim @mirrors.agree_with(@names, @retired, @bowl.symmetry)
 

@@ -165,5 +165,5 @@ test "a name may be retired twice, and is no longer found" {
 test "a retired motif keeps its partner, and is numbered after the listed ones" {
   plan = parse("places 2\nmotifs a b c\nretired d\nmirror a D\nmirror b c")
   expect plan.in_mirror(["A", "b", "d", "x"]) == ["x", "a", "c", "d"]
-  expect plan.bowl.symmetry.partners == [3, 2, 1, 0] and plan.bowl.motif_count() == 3
+  expect plan.bowl.symmetry.partners == [3, 2, 1, 0] and plan.bowl.listed_count() == 3
 }

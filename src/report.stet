@@ -82,11 +82,11 @@ pub fn counts(plan: Plan, census: Census) -> Text {
 fn rules_section(plan: Plan) -> Text {
   bowl = plan.bowl
   places = bowl.places.with_noun("place", "places")
-  motifs = bowl.motif_count().with_noun("motif", "motifs")
+  motifs = bowl.listed_count().with_noun("motif", "motifs")
   moves = if bowl.symmetry.has_reflections { "Rotations and reflections" } else { "Rotations" }
   var text = "{places}, {motifs}. {moves} count as the same design.\n"
-  for a in 0..bowl.motif_count() {
-    for b in a..bowl.motif_count() {
+  for a in 0..bowl.listed_count() {
+    for b in a..bowl.listed_count() {
       if bowl.may_touch(a, b) { continue }
       why = if bowl.is_written_apart(a, b) { "" } else { " (the mirror image of a rule)" }
       text.add("Kept apart: {plan.name(a)} and {plan.name(b)}{why}\n")

@@ -128,8 +128,8 @@ fn RingGraph.may_touch(self, a: Motif, b: Motif) -> Bool {
 // that one, so a large set of stamps with few rules still makes a small graph.
 fn RingGraph.add_stand_ins(edit self) {
   var first_with = Map<List<Bool>, Motif>()
-  for motif in 0..@bowl.motif_count() {
-    neighbors = List.filled_by(@bowl.motif_count(), other => @may_touch(motif, other))
+  for motif in 0..@bowl.listed_count() {
+    neighbors = List.filled_by(@bowl.listed_count(), other => @may_touch(motif, other))
     @stand_ins.push(first_with.get_or_insert(neighbors, motif))
   }
 }
@@ -145,7 +145,7 @@ fn RingGraph.node(edit self, exact: State) -> Node {
 // Each step lowers `backward` until it's 0, so every cycle has one of these states. Most cycles
 // have one where `forward` is 0 too, and putting those first leaves little for the rest to count.
 fn RingGraph.add_hubs(edit self) {
-  for last in 0..@bowl.motif_count() { _ = @node(State { last, forward: 0, backward: 0 }) }
+  for last in 0..@bowl.listed_count() { _ = @node(State { last, forward: 0, backward: 0 }) }
   for forward in 1..@floor.word.size {
     _ = @node(State { last: @floor.word[forward - 1], forward, backward: 0 })
   }
@@ -157,7 +157,7 @@ fn RingGraph.add_hubs(edit self) {
 // across a mirror line. A motif on the line is its own mirror image, and one beside the line
 // touches its mirror image.
 fn RingGraph.add_mirror_starts(edit self) {
-  for first in 0..@bowl.motif_count() {
+  for first in 0..@bowl.listed_count() {
     image = @bowl.symmetry.mirror(first)
     for matched in 0..@floor.word.size {
       if image == first and @floor.read(matched, first) is some(forward) {
@@ -181,7 +181,7 @@ fn RingGraph.ways_to_end(self, crossing: Crossing, state: State) -> Size {
     }
     :place => {
       var ways = 0
-      for motif in 0..@bowl.motif_count() {
+      for motif in 0..@bowl.listed_count() {
         image = @bowl.symmetry.mirror(motif)
         fits = image == motif and @floor.read(state.forward, motif) == state.backward
         if fits and @may_touch(state.last, motif) { ways += 1 }
@@ -197,7 +197,7 @@ fn RingGraph.add_edges(edit self) {
   while @graph.edges.size < @states.size {
     state = @states[@graph.edges.size]
     var successors = List<Node>()
-    for motif in 0..@bowl.motif_count() {
+    for motif in 0..@bowl.listed_count() {
       for next in @next_states(state, motif) { successors.push(@node(next)) }
     }
 

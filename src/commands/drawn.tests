@@ -19,7 +19,7 @@ pub fn ring_of(card: [Text], names: [Text] = stamps) -> Ring {
 
 // If there are more motifs than names, the last ones get made-up names.
 pub fn write_plan(bowl: Bowl, given: [Text] = stamps) {
-  (count, names) = (bowl.motif_count(), given + given.map(name => "old-{name}"))
+  (count, names) = (bowl.listed_count(), given + given.map(name => "old-{name}"))
   var text = "places {bowl.places}\nmotifs {names[..count].join(" ")}\n"
   for name in names[count..bowl.symmetry.partners.size] { text.add("retired {name}\n") }
   for a, b in bowl.symmetry.partners {
