@@ -1,10 +1,12 @@
 // The record of every card that's been issued. It holds motifs by name, and not designs by number,
 // so that it stays true when the educator edits the plan.
+//
+// A card uses up every ring of its design, and a ring can go on a new card only if it's unused.
 import json { Json }
 import random { Rng }
 import ./choice { Choice }
 import ./picking { Unused }
-import ./plan { Plan, spelling_has_no_retired_name, spelling_is_unique }
+import ./plan { Plan, spelling_is_unique }
 import ./rings { Motif, Ring, forms_identify_designs }
 import ./words { has_words, split_words }
 
@@ -13,6 +15,7 @@ pub type Ledger { pub readonly cards: List<Text> }
 
 Ledger is Json { is_saved = true }
 
+// The ring is just as the ledger has it, so today it may break a rule or have a retired motif.
 pub data Card { number: Int, ring: Ring }
 
 pub data UnknownMotif { card_number: Int, name: Text }
@@ -53,41 +56,21 @@ pub spec fn Ledger.has_card(self, plan: Plan, card: Card) -> Bool {
     and plan.is_spelling(@cards[card.number - 1], card.ring)
 }
 
-// Whether the card under this number has a retired motif, and this ring is its mirror image, when
-// that counts as the same design.
-pub spec fn Ledger.has_retired_reflection(self, plan: Plan, card: Card) -> Bool {
-  plan.bowl.symmetry.has_reflections
-    and 1 <= card.number <= @cards.size
-    and card.ring.size == plan.bowl.places
-    and is_retired_reflection(plan, @cards[card.number - 1], card.ring)
+// Whether the ledger has this card, and it has this ring's design. Neighbor rules play no part, and
+// nor does retiring: a card that can't be stamped again still uses up its mirror image, when that's
+// the same design.
+pub spec fn Ledger.uses_up(self, plan: Plan, card: Card, ring: [Motif]) -> Bool {
+  @has_card(plan, card) and plan.bowl.symmetry.is_same_design(card.ring, ring)
 }
 
-pub spec fn is_retired_reflection(plan: Plan, text: Str, ring: [Motif]) -> Bool {
-  any names: List<Text> {
-    has_words(text, names)
-      and any name in names { plan.is_retired_name(name) }
-      and any image: List<Text> {
-        plan.is_mirror_image(names, image) and plan.are_names_of(image, ring)
-      }
-  }
+pub spec fn Ledger.is_unused(self, plan: Plan, ring: [Motif]) -> Bool {
+  every card: Card { not @uses_up(plan, card, ring) }
 }
 
-// Whether no earlier card in the ledger has this one's design.
+// Whether no earlier card uses up this one's ring.
 pub spec fn Ledger.is_first_of_its_design(self, plan: Plan, card: Card) -> Bool {
   every other: Card {
-    if other.number < card.number
-        and (@has_card(plan, other) or @has_retired_reflection(plan, other)) {
-      not plan.bowl.symmetry.is_same_design(other.ring, card.ring)
-    }
-  }
-}
-
-// Whether no card in the ledger has this ring's design.
-pub spec fn Ledger.is_unused(self, plan: Plan, ring: [Motif]) -> Bool {
-  every card: Card {
-    if @has_card(plan, card) or @has_retired_reflection(plan, card) {
-      not plan.bowl.symmetry.is_same_design(card.ring, ring)
-    }
+    if other.number < card.number { not @uses_up(plan, other, card.ring) }
   }
 }
 
@@ -128,24 +111,13 @@ pub spec fn has_known_names(plan: Plan, text: Str) -> Bool {
 
 // Whether a card can't be stamped, since it's for another number of places or has a retired motif.
 pub spec fn is_set_aside(plan: Plan, text: Str) -> Bool {
-  any names: List<Text> {
-    has_words(text, names)
-      and (names.size != plan.bowl.places or any name in names { plan.is_retired_name(name) })
+  any ring: Ring {
+    plan.is_spelling(text, ring)
+      and (ring.size != plan.bowl.places or not plan.bowl.symmetry.can_stamp(ring))
   }
 }
 
-// Whether no card is passed over, unless it's set aside.
-pub spec fn are_understood(plan: Plan, cards: [Text]) -> Bool {
-  every text in cards {
-    is_set_aside(plan, text) or any ring: Ring {
-      ring.size == plan.bowl.places and plan.is_spelling(text, ring)
-    }
-  }
-}
-
-// Returns the cards that could be stamped with this plan's places and motifs. A name that the plan
-// doesn't know at all is refused on a card of any size, since it may be an old name for a motif
-// that's still in use, or two names that have lost the space between them.
+// Returns the cards whose designs could be stamped with this plan's places and motifs, in order.
 pub fn Ledger.cards_for(self, plan: Plan) -> List<Card> {
   claim succeeds == are_known(plan, @cards)
   claim if succeeds {
@@ -154,7 +126,9 @@ pub fn Ledger.cards_for(self, plan: Plan) -> List<Card> {
 
   claim if succeeds {
     every card: Card {
-      if @has_card(plan, card) { result.has(card) }
+      if @has_card(plan, card) and plan.bowl.symmetry.can_stamp_design(card.ring) {
+        result.has(card)
+      }
     }
   }
 
@@ -167,117 +141,53 @@ pub fn Ledger.cards_for(self, plan: Plan) -> List<Card> {
   var found = List<Card>()
   for index, text in @cards {
     number = index + 1
-    if read_card(plan, number, text) is some(ring) { found.push(Card { number, ring }) }
+    ring = read_card(plan, number, text)
+    if ring.size == plan.bowl.places and plan.bowl.symmetry.has_stampable_view(ring) {
+      found.push(Card { number, ring })
+    }
   }
 
   found
 }
 
-fn read_card(plan: Plan, number: Int, text: Str) -> Ring? {
+// A name that the plan doesn't know at all is refused on a card of any size, since it may be an old
+// name for a motif that's still listed, or two names that have lost the space between them.
+fn read_card(plan: Plan, number: Int, text: Str) -> Ring {
   claim succeeds == has_known_names(plan, text)
-  claim if succeeds { (result is none) == is_set_aside(plan, text) }
-  claim if succeeds and result is some(ring) {
-    ring.size == plan.bowl.places and plan.is_spelling(text, ring)
-  }
-
+  claim if succeeds { plan.is_spelling(text, result) }
   claim every ring: Ring {
-    if ring.size == plan.bowl.places and plan.is_spelling(text, ring) {
-      succeeds and result == ring
-    }
+    if plan.is_spelling(text, ring) { succeeds and result == ring }
   }
 
-  names = split_words(text)
-  for name in names {
-    if not plan.knows(name) { fail UnknownMotif { card_number: number, name } }
-  }
-
-  read_names(plan, names)
-}
-
-fn read_reflection(plan: Plan, text: Str) -> Ring? {
-  claim if result is some(ring) {
-    ring.size == plan.bowl.places and is_retired_reflection(plan, text, ring)
-  }
-
-  claim every ring: Ring {
-    if ring.size == plan.bowl.places and is_retired_reflection(plan, text, ring) { result == ring }
-  }
-
-  names = split_words(text)
-  if not names.any(name => plan.is_retired(name)) { return none }
-  read_names(plan, plan.in_mirror(names))
-}
-
-fn read_names(plan: Plan, names: [Text]) -> Ring? {
-  claim if every name in names { plan.is_known_name(name) } {
-    (result is none)
-      == (names.size != plan.bowl.places or any name in names { plan.is_retired_name(name) })
-  }
-
-  claim if result is some(ring) {
-    ring.size == plan.bowl.places and plan.are_names_of(names, ring)
-  }
-
-  claim every ring: Ring {
-    if ring.size == plan.bowl.places and plan.are_names_of(names, ring) { result == ring }
-  }
-
-  if names.size != plan.bowl.places { return none }
   var ring = Ring()
-  for name in names { ring.push(try plan.find(name)) }
+  for name in split_words(text) {
+    ring.push(plan.find(name) else fail UnknownMotif { card_number: number, name })
+  }
+
   ring
 }
 
-// Returns the rings that are taken, each under the number of the card that took it. A card with a
-// retired motif can't be stamped again, but its mirror image may be, with that motif's partner.
-pub fn Ledger.taken_for(self, plan: Plan) -> List<Card> {
+// Returns the numbers of the cards that use up this ring, in order.
+pub fn Ledger.cards_using(self, plan: Plan, ring: Ring) -> List<Int> {
   claim succeeds == are_known(plan, @cards)
-  claim if succeeds { are_understood(plan, @cards) }
-  claim if succeeds {
-    every card in result { @has_card(plan, card) or @has_retired_reflection(plan, card) }
-  }
-
-  claim if succeeds {
-    every card: Card {
-      if @has_card(plan, card) or @has_retired_reflection(plan, card) { result.has(card) }
-    }
-  }
-
-  var taken = @cards_for(plan)
-  if not plan.bowl.symmetry.has_reflections { return taken }
-  for index, text in @cards {
-    number = index + 1
-    if read_reflection(plan, text) is some(ring) { taken.push(Card { number, ring }) }
-  }
-
-  taken
-}
-
-// Returns the numbers of the cards that took this ring's design. Neighbor rules play no part.
-pub fn Ledger.cards_like(self, plan: Plan, ring: Ring) -> List<Int> {
-  claim succeeds == are_known(plan, @cards)
-  claim if succeeds {
+  claim if succeeds and plan.bowl.symmetry.can_stamp(ring) {
     every number: Int {
-      result.has(number) == any card: Card {
-        card.number == number
-          and (@has_card(plan, card) or @has_retired_reflection(plan, card))
-          and plan.bowl.symmetry.is_same_design(card.ring, ring)
-      }
+      result.has(number) == any card: Card { card.number == number and @uses_up(plan, card, ring) }
     }
   }
 
   symmetry = plan.bowl.symmetry
   form = symmetry.standard_form(ring)
-  taken = @taken_for(plan)
+  cards = @cards_for(plan)
   var numbers = List<Int>()
-  for at, card in taken {
+  for at, card in cards {
     invariant every number in numbers {
-      any seen in taken[..at] {
+      any seen in cards[..at] {
         seen.number == number and symmetry.is_same_design(seen.ring, ring)
       }
     }
 
-    invariant every seen in taken[..at] {
+    invariant every seen in cards[..at] {
       if symmetry.is_same_design(seen.ring, ring) { numbers.has(seen.number) }
     }
 
@@ -286,17 +196,17 @@ pub fn Ledger.cards_like(self, plan: Plan, ring: Ring) -> List<Int> {
     if card_form == form { numbers.push(card.number) }
   }
 
-  numbers.sorted()
+  numbers
 }
 
 // Says how many designs `issue` could still give from each row.
 pub fn Ledger.unused(self, plan: Plan) -> List<Unused> {
   claim succeeds == are_known(plan, @cards)
 
-  picking.unused_by_row(plan.bowl, @taken_rings(plan))
+  picking.unused_by_row(plan.bowl, @rings_for(plan))
 }
 
-fn Ledger.taken_rings(self, plan: Plan) -> List<Ring> { @taken_for(plan).map(card => card.ring) }
+fn Ledger.rings_for(self, plan: Plan) -> List<Ring> { @cards_for(plan).map(card => card.ring) }
 
 // Records new cards with unused designs that match, and returns them.
 pub fn Ledger.issue(
@@ -308,9 +218,7 @@ pub fn Ledger.issue(
 ) -> List<Card> {
   require wanted >= 0
   claim if fails { @cards == old @cards }
-  claim if succeeds {
-    are_known(plan, old @cards) and are_understood(plan, old @cards)
-  }
+  claim if succeeds { are_known(plan, old @cards) }
 
   claim if succeeds {
     result.size == wanted and @has_issued(old @cards, plan, result)
@@ -329,7 +237,7 @@ pub fn Ledger.issue(
     }
   }
 
-  picked = picking.pick(plan.bowl, choice, @taken_rings(plan), wanted, edit rng)
+  picked = picking.pick(plan.bowl, choice, @rings_for(plan), wanted, edit rng)
   @add_cards(plan, picked)
 }
 
@@ -338,7 +246,6 @@ pub fn Ledger.record(edit self, plan: Plan, ring: Ring) -> Card {
   claim succeeds
     == (are_known(plan, old @cards) and plan.bowl.allows(ring) and (old self).is_unused(plan, ring))
   claim if fails { @cards == old @cards }
-  claim if succeeds { are_understood(plan, old @cards) }
   claim if succeeds {
     result.ring == ring and @has_issued(old @cards, plan, [result])
   }
@@ -348,7 +255,7 @@ pub fn Ledger.record(edit self, plan: Plan, ring: Ring) -> Card {
     if succeeds and card.number == result.number and @has_card(plan, card) { card.ring == ring }
   }
 
-  card_numbers = @cards_like(plan, ring)
+  card_numbers = @cards_using(plan, ring)
   if not card_numbers.is_empty() or not plan.bowl.is_design(ring) {
     fail Unavailable { card_numbers }
   }
@@ -377,24 +284,11 @@ fn Ledger.add_cards(edit self, plan: Plan, picked: [Ring]) -> List<Card> {
   cards = List.filled_by(picked.size, at => Card { number: @cards.size + at + 1, ring: picked[at] })
   @cards.append(picked.map(ring => plan.spell(ring)))
 
-  // The new cards have no retired motif.
-  prove every other: Card {
-    if @has_retired_reflection(plan, other) { other.number <= before.cards.size }
-  } by {
-    if before.cards.size < other.number <= @cards.size {
-      spelling_has_no_retired_name(
-        plan,
-        @cards[other.number - 1],
-        picked[other.number - before.cards.size - 1],
-      )
-    }
-  }
-
   // An earlier card is either an old one, or one of these.
   prove every other: Card {
-    if @has_card(plan, other) or @has_retired_reflection(plan, other) {
+    if @has_card(plan, other) {
       if other.number <= before.cards.size {
-        before.has_card(plan, other) or before.has_retired_reflection(plan, other)
+        before.has_card(plan, other)
       } else {
         other.ring == picked[other.number - before.cards.size - 1]
       }

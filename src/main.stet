@@ -303,10 +303,13 @@ fn reprint(plan: Plan, ledger: Ledger, numbers: [Positive]) {
 }
 
 fn read_ring(plan: Plan, words: [Text]) -> Ring {
-  claim if succeeds { plan.is_spelling(words.join(" "), result) }
+  claim if succeeds {
+    plan.is_spelling(words.join(" "), result) and plan.bowl.symmetry.can_stamp(result)
+  }
 
-  ring = split_words(words.join(" "))
-    .map(name => plan.find(name) else fail Failure.bad_input("'{name}' isn't a motif in the plan"))
+  ring = split_words(words.join(" ")).map(
+    name => plan.find_listed(name) else fail Failure.bad_input("'{name}' isn't a motif in the plan")
+  )
   if ring.size != plan.bowl.places {
     found = ring.size.with_noun("motif", "motifs")
     fail Failure.bad_input("the ring has {found}, but the plan calls for {plan.bowl.places}")
@@ -317,7 +320,7 @@ fn read_ring(plan: Plan, words: [Text]) -> Ring {
 
 fn find_cards(plan: Plan, file: cli.File, ring: Ring) -> List<Int> {
   ledger = read_ledger(file)
-  ledger.cards_like(plan, ring) catch e { fail unknown_motif(e) }
+  ledger.cards_using(plan, ring) catch e { fail unknown_motif(e) }
 }
 
 fn print_ring(plan: Plan, ring: Ring) {

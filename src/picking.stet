@@ -20,7 +20,8 @@ pub spec fn are_fresh(bowl: Bowl, earlier: [Ring], picked: [Ring]) -> Bool {
 }
 
 // Returns the standard forms of unused designs that match, each as likely as any other, or fails if
-// there aren't enough. `earlier` may have repeats, and rings that the rules no longer allow.
+// there aren't enough. `earlier` may have repeats, and rings that break a rule or have a retired
+// motif.
 pub fn pick(bowl: Bowl, choice: Choice, earlier: [Ring], wanted: Int, edit rng: Rng) -> List<Ring> {
   require wanted >= 0, every ring in earlier { ring.size == bowl.places }
   claim if succeeds { result.size == wanted and are_fresh(bowl, earlier, result) }

@@ -17,7 +17,7 @@ pub fn Plan.names_of(self, ring: Ring) -> List<Text> { ring.map(motif => @names.
 
 // Whether this is the motif's name, however it's capitalized or its accents are typed.
 pub spec fn Plan.is_name_of(self, name: Str, motif: Motif) -> Bool {
-  motif < @names.written.size and is_same_name(name, @names.written[motif])
+  (@names.written + @retired.written).get(motif) is some(known) and is_same_name(name, known)
 }
 
 // Whether the text's words name just the ring's motifs, in order.
@@ -55,66 +55,24 @@ pub proof fn spelling_is_unique(plan: Plan, text: Str, a: [Motif], b: [Motif]) {
   }
 }
 
-pub spec fn Plan.is_retired_name(self, name: Str) -> Bool {
-  any retired in @retired.written { is_same_name(name, retired) }
-}
-
 // Whether the plan lists or retires this name.
 pub spec fn Plan.is_known_name(self, name: Str) -> Bool {
-  @is_retired_name(name) or any motif: Motif { @is_name_of(name, motif) }
+  any motif: Motif { @is_name_of(name, motif) }
 }
 
-pub proof fn spelling_has_no_retired_name(plan: Plan, text: Str, ring: [Motif]) {
-  require plan.is_spelling(text, ring)
-  claim every names: List<Text> {
-    if has_words(text, names) {
-      every name in names { not plan.is_retired_name(name) }
-    }
-  }
-
-  prove every names: List<Text> {
-    every spelled: List<Text> {
-      if has_words(text, names) and has_words(text, spelled) { names == spelled }
-    }
-  } by {
-    if has_words(text, names) and has_words(text, spelled) {
-      words.words_are_unique(text, names, spelled)
-    }
-  }
-}
-
-pub fn Plan.is_retired(self, name: Str) -> Bool {
-  claim result == @is_retired_name(name)
-  claim every motif: Motif {
-    if @is_name_of(name, motif) { not result }
-  }
-
-  @retired.find(name) is not none
-}
-
+// Finds a listed or a retired motif.
 pub fn Plan.find(self, name: Str) -> Motif? {
   claim every motif: Motif { (result == motif) == @is_name_of(name, motif) }
 
+  find_known(@names, @retired, name)
+}
+
+pub fn Plan.find_listed(self, name: Str) -> Motif? {
+  claim every motif: Motif {
+    (result == motif) == (motif < @bowl.listed_count() and @is_name_of(name, motif))
+  }
+
   @names.find(name)
-}
-
-pub fn Plan.knows(self, name: Str) -> Bool {
-  claim result == @is_known_name(name)
-
-  @find(name) is not none or @is_retired(name)
-}
-
-// Whether each name faces its partner, when the image is read backward.
-pub spec fn Plan.is_mirror_image(self, names: [Text], image: [Text]) -> Bool {
-  image.size == names.size
-    and every at, name in image { name == @mirrors.partner_of(names[names.size - 1 - at]) }
-}
-
-// A ring's names as they'd look in a mirror.
-pub fn Plan.in_mirror(self, names: [Text]) -> List<Text> {
-  claim @is_mirror_image(names, result)
-
-  names.reversed().map(name => @mirrors.partner_of(name))
 }
 
 // Whether a mirror on this crossing would show the same ring, going by all the 'mirror' lines.

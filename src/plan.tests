@@ -156,14 +156,14 @@ test "a damaged plan is read or refused, and never causes a panic" (position: u8
   _ = problem(text.utf8_lossy())
 }
 
-test "a name may be retired twice, and is no longer found" {
+test "a name may be retired twice, and is no longer listed" {
   plan = parse("places 2\nmotifs a\nretired b B\nretired b")
-  expect plan.is_retired("B") and plan.find("b") is none
-  expect not plan.is_retired("a") and not plan.is_retired("c")
+  expect plan.find("B") == 1 and plan.find_listed("b") is none
+  expect plan.find_listed("a") == 0 and plan.find("c") is none
 }
 
 test "a retired motif keeps its partner, and is numbered after the listed ones" {
   plan = parse("places 2\nmotifs a b c\nretired d\nmirror a D\nmirror b c")
-  expect plan.in_mirror(["A", "b", "d", "x"]) == ["x", "a", "c", "d"]
+  expect ["A", "b", "d", "x"].map(name => plan.find(name)) == [0, 1, 3, none]
   expect plan.bowl.symmetry.partners == [3, 2, 1, 0] and plan.bowl.listed_count() == 3
 }

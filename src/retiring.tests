@@ -32,7 +32,7 @@ fn every_ring(places: Int, names: [Text]) -> List<List<Text>> {
 }
 
 fn ring_of(plan: Plan, names: [Text]) -> Ring {
-  names.map(name => plan.find(name) else panic("the motif is listed"))
+  names.map(name => plan.find_listed(name) else panic("the motif is listed"))
 }
 
 test "retiring motifs changes nothing about the rings of the others" (seed: Int) {
@@ -53,7 +53,7 @@ test "retiring motifs changes nothing about the rings of the others" (seed: Int)
   for typed in every_ring(places, listed) {
     (was, now) = (ring_of(before, typed), ring_of(after, typed))
     expect after.bowl.is_design(now) == before.bowl.is_design(was)
-    expect ledger.cards_like(after, now) == ledger.cards_like(before, was)
+    expect ledger.cards_using(after, now) == ledger.cards_using(before, was)
     expect after.mirror_line(now) == before.mirror_line(was)
     if before.bowl.is_design(was) { _ = designs.add(before.bowl.symmetry.standard_form(was)) }
   }

@@ -62,6 +62,20 @@ fn Symmetry.has_retired_motif(self, ring: [Motif]) -> Bool {
   ring.any(motif => motif >= @listed_count())
 }
 
+// Whether the listed motifs can stamp this ring's design, if only as its mirror image.
+pub spec fn Symmetry.can_stamp_design(self, ring: [Motif]) -> Bool {
+  any view: Ring { @is_same_design(ring, view) and @can_stamp(view) }
+}
+
+pub fn Symmetry.has_stampable_view(self, ring: [Motif]) -> Bool {
+  require ring.size > 0
+  claim result == @can_stamp_design(ring)
+
+  prove @is_same_design(ring, ring)
+  prove if @has_reflections { @is_same_design(ring, @mirror_image(ring)) }
+  not @has_retired_motif(ring) or (@has_reflections and not @has_retired_motif(@reflected(ring)))
+}
+
 fn rotated(ring: [Motif], start: Size) -> Ring {
   require start <= ring.size
   claim result == ring[start..] + ring[..start]
