@@ -1,5 +1,5 @@
-// The record of every card that's been issued. It holds motifs by name, and not designs by number,
-// so that it stays true when the educator edits the plan.
+// The record of every card that's been issued or recorded. It holds motifs by name, and not designs
+// by number, so that it stays true when the educator edits the plan.
 //
 // A card uses up every ring of its design, and a ring can go on a new card only if it's unused.
 import json { Json }
@@ -75,10 +75,10 @@ pub spec fn Ledger.is_first_of_its_design(self, plan: Plan, card: Card) -> Bool 
 }
 
 // Whether this ledger is `before` with just these cards added, each an allowed and unused design.
-pub spec fn Ledger.has_issued(self, before: [Text], plan: Plan, issued: [Card]) -> Bool {
-  @cards.size == before.size + issued.size
+pub spec fn Ledger.has_added(self, before: [Text], plan: Plan, added: [Card]) -> Bool {
+  @cards.size == before.size + added.size
     and @cards[..before.size] == before
-    and every at, card in issued {
+    and every at, card in added {
       card.number == before.size + at + 1
         and @has_card(plan, card)
         and plan.bowl.allows(card.ring)
@@ -88,10 +88,10 @@ pub spec fn Ledger.has_issued(self, before: [Text], plan: Plan, issued: [Card]) 
 
 // Whether a file that held `before` and then `after` had no unknown name, kept its cards, and
 // gained just these new ones.
-pub spec fn is_issue(before: [u8]?, after: [u8], plan: Plan, issued: [Card]) -> Bool {
+pub spec fn is_addition(before: [u8]?, after: [u8], plan: Plan, added: [Card]) -> Bool {
   any was: Ledger {
     was.is_saved_as(before) and are_known(plan, was.cards) and any now: Ledger {
-      now.is_saved_as(after) and now.has_issued(was.cards, plan, issued)
+      now.is_saved_as(after) and now.has_added(was.cards, plan, added)
     }
   }
 }
@@ -221,7 +221,7 @@ pub fn Ledger.issue(
   claim if succeeds { are_known(plan, old @cards) }
 
   claim if succeeds {
-    result.size == wanted and @has_issued(old @cards, plan, result)
+    result.size == wanted and @has_added(old @cards, plan, result)
   }
 
   claim if succeeds {
@@ -247,7 +247,7 @@ pub fn Ledger.record(edit self, plan: Plan, ring: Ring) -> Card {
     == (are_known(plan, old @cards) and plan.bowl.allows(ring) and (old self).is_unused(plan, ring))
   claim if fails { @cards == old @cards }
   claim if succeeds {
-    result.ring == ring and @has_issued(old @cards, plan, [result])
+    result.ring == ring and @has_added(old @cards, plan, [result])
   }
 
   // The card can't be read as any other ring, so `reprint` draws this one.
@@ -272,17 +272,20 @@ pub fn Ledger.record(edit self, plan: Plan, ring: Ring) -> Card {
   added
 }
 
-fn Ledger.add_cards(edit self, plan: Plan, picked: [Ring]) -> List<Card> {
-  proved require every ring in picked { plan.bowl.allows(ring) and @is_unused(plan, ring) }
-  proved require every at, ring in picked {
-    every earlier in 0..at { not plan.bowl.symmetry.is_same_design(picked[earlier], ring) }
+fn Ledger.add_cards(edit self, plan: Plan, new_rings: [Ring]) -> List<Card> {
+  proved require every ring in new_rings { plan.bowl.allows(ring) and @is_unused(plan, ring) }
+  proved require every at, ring in new_rings {
+    every earlier in 0..at {
+      not plan.bowl.symmetry.is_same_design(new_rings[earlier], ring)
+    }
   }
 
-  claim result.map(card => card.ring) == picked and @has_issued(old @cards, plan, result)
+  claim result.map(card => card.ring) == new_rings and @has_added(old @cards, plan, result)
 
   spec before = self
-  cards = List.filled_by(picked.size, at => Card { number: @cards.size + at + 1, ring: picked[at] })
-  @cards.append(picked.map(ring => plan.spell(ring)))
+  cards =
+    List.filled_by(new_rings.size, at => Card { number: @cards.size + at + 1, ring: new_rings[at] })
+  @cards.append(new_rings.map(ring => plan.spell(ring)))
 
   // An earlier card is either an old one, or one of these.
   prove every other: Card {
@@ -290,7 +293,7 @@ fn Ledger.add_cards(edit self, plan: Plan, picked: [Ring]) -> List<Card> {
       if other.number <= before.cards.size {
         before.has_card(plan, other)
       } else {
-        other.ring == picked[other.number - before.cards.size - 1]
+        other.ring == new_rings[other.number - before.cards.size - 1]
       }
     }
   } by {
@@ -299,7 +302,7 @@ fn Ledger.add_cards(edit self, plan: Plan, picked: [Ring]) -> List<Card> {
         plan,
         @cards[other.number - 1],
         other.ring,
-        picked[other.number - before.cards.size - 1],
+        new_rings[other.number - before.cards.size - 1],
       )
     }
   }

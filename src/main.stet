@@ -11,7 +11,7 @@ import ./catalog { Catalog }
 import ./census { Census }
 import ./characters
 import ./choice { Choice }
-import ./ledger { Card, Ledger, Unavailable, UnknownMotif, are_known, is_issue }
+import ./ledger { Card, Ledger, Unavailable, UnknownMotif, are_known, is_addition }
 import ./picking { TooFewLeft, Unused }
 import ./plan { Plan }
 import ./report
@@ -212,7 +212,7 @@ fn record_cards(plan: Plan, choice: Choice, file: cli.File, options: IssueOption
   var issued = List<Card>()
   io.update(file.path(), contents => {
     // `io.update` saves this closure's last result, in place of the contents that it was given.
-    claim if succeeds { is_issue(contents, result, plan, issued) }
+    claim if succeeds { is_addition(contents, result, plan, issued) }
     claim if succeeds { last Ledger.issue returned recorded and issued == recorded }
     claim if succeeds {
       every card in issued { choice.is_met_by(plan.bowl.symmetry, card.ring) }
@@ -367,7 +367,7 @@ fn record_ring(plan: Plan, file: cli.File, ring: Ring) -> Card {
         and last Ledger.record returned card
         and recorded == card
         and card.ring == ring
-        and is_issue(contents, result, plan, [card])
+        and is_addition(contents, result, plan, [card])
     }
 
     saved = contents else fail io.error(file.path(), :missing)
