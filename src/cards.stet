@@ -18,7 +18,7 @@ pub fn draw(plan: Plan, catalog: Catalog, card: Card) -> Text {
   ]
   instructions: List<Text> = ["", "Stamp clockwise, as seen from above."]
   symmetry = report.symmetry_lines(plan, card.ring)
-  framed(heading + rim(plan.names_of(card.ring)) + instructions + symmetry)
+  framed(heading + rim(plan.names.names_of(card.ring)) + instructions + symmetry)
 }
 
 // Draws the places' numbers in a ring, with 1 at the top, and each motif's name outside its number.

@@ -5,8 +5,9 @@
 import json { Json }
 import random { Rng }
 import ./choice { Choice }
+import ./motif_names { spelling_is_unique }
 import ./picking { Unused }
-import ./plan { Plan, spelling_is_unique }
+import ./plan { Plan }
 import ./rings { Motif, Ring, forms_identify_designs }
 import ./words { has_words, split_words }
 
@@ -53,7 +54,7 @@ pub fn Ledger.encode(self) -> List<u8> {
 pub spec fn Ledger.has_card(self, plan: Plan, card: Card) -> Bool {
   1 <= card.number <= @cards.size
     and card.ring.size == plan.bowl.places
-    and plan.is_spelling(@cards[card.number - 1], card.ring)
+    and plan.names.is_spelling(@cards[card.number - 1], card.ring)
 }
 
 // Whether the ledger has this card, and it has this ring's design. Neighbor rules play no part, and
@@ -104,7 +105,7 @@ pub spec fn are_known(plan: Plan, cards: [Text]) -> Bool {
 pub spec fn has_known_names(plan: Plan, text: Str) -> Bool {
   every names: List<Text> {
     if has_words(text, names) {
-      every name in names { plan.is_known_name(name) }
+      every name in names { plan.names.is_known(name) }
     }
   }
 }
@@ -112,7 +113,7 @@ pub spec fn has_known_names(plan: Plan, text: Str) -> Bool {
 // Whether a card can't be stamped, since it's for another number of places or has a retired motif.
 pub spec fn is_set_aside(plan: Plan, text: Str) -> Bool {
   any ring: Ring {
-    plan.is_spelling(text, ring)
+    plan.names.is_spelling(text, ring)
       and (ring.size != plan.bowl.places or not plan.bowl.symmetry.can_stamp(ring))
   }
 }
@@ -154,14 +155,14 @@ pub fn Ledger.cards_for(self, plan: Plan) -> List<Card> {
 // name for a motif that's still listed, or two names that have lost the space between them.
 fn read_card(plan: Plan, number: Int, text: Str) -> Ring {
   claim succeeds == has_known_names(plan, text)
-  claim if succeeds { plan.is_spelling(text, result) }
+  claim if succeeds { plan.names.is_spelling(text, result) }
   claim every ring: Ring {
-    if plan.is_spelling(text, ring) { succeeds and result == ring }
+    if plan.names.is_spelling(text, ring) { succeeds and result == ring }
   }
 
   var ring = Ring()
   for name in split_words(text) {
-    ring.push(plan.find(name) else fail UnknownMotif { card_number: number, name })
+    ring.push(plan.names.find(name) else fail UnknownMotif { card_number: number, name })
   }
 
   ring
@@ -265,7 +266,7 @@ pub fn Ledger.record(edit self, plan: Plan, ring: Ring) -> Card {
     if card.number == added.number and @has_card(plan, card) { card.ring == ring }
   } by {
     if card.number == added.number and @has_card(plan, card) {
-      spelling_is_unique(plan, @cards[added.number - 1], card.ring, ring)
+      spelling_is_unique(plan.names, @cards[added.number - 1], card.ring, ring)
     }
   }
 
@@ -285,7 +286,7 @@ fn Ledger.add_cards(edit self, plan: Plan, new_rings: [Ring]) -> List<Card> {
   spec before = self
   cards =
     List.filled_by(new_rings.size, at => Card { number: @cards.size + at + 1, ring: new_rings[at] })
-  @cards.append(new_rings.map(ring => plan.spell(ring)))
+  @cards.append(new_rings.map(ring => plan.names.spell(ring)))
 
   // An earlier card is either an old one, or one of these.
   prove every other: Card {
@@ -299,7 +300,7 @@ fn Ledger.add_cards(edit self, plan: Plan, new_rings: [Ring]) -> List<Card> {
   } by {
     if other.number > before.cards.size and @has_card(plan, other) {
       spelling_is_unique(
-        plan,
+        plan.names,
         @cards[other.number - 1],
         other.ring,
         new_rings[other.number - before.cards.size - 1],

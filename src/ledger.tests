@@ -7,7 +7,7 @@ fn issued(edit ledger: Ledger, plan_text: Str, wanted: Size) -> List<Text> {
   cards = ledger.issue(plan, Choice {}, wanted, edit rng)
   ledger = Ledger.decode(ledger.encode())
   expect cards.all(card => ledger.cards_for(plan).has(card))
-  cards.map(card => plan.spell(card.ring)).sorted()
+  cards.map(card => plan.names.spell(card.ring)).sorted()
 }
 
 test "adding, reordering or recasing motifs doesn't free a design" {

@@ -304,7 +304,7 @@ fn reprint(plan: Plan, ledger: Ledger, numbers: [Positive]) {
 
 fn read_ring(plan: Plan, words: [Text]) -> Ring {
   claim if succeeds {
-    plan.is_spelling(words.join(" "), result) and plan.bowl.symmetry.can_stamp(result)
+    plan.names.is_spelling(words.join(" "), result) and plan.bowl.symmetry.can_stamp(result)
   }
 
   ring = split_words(words.join(" ")).map(

@@ -19,7 +19,7 @@ test "reads every kind of line, in any order" {
     apart: Set.of([(2, 0)]),
   }
 
-  expect plan.names_of([2, 0]) == ["wave", "fish-left"]
+  expect plan.names.names_of([2, 0]) == ["wave", "fish-left"]
 }
 
 test "reflections are different designs unless the plan says otherwise" {
@@ -29,8 +29,8 @@ test "reflections are different designs unless the plan says otherwise" {
 
 test "reads what editors and keyboards produce" {
   plan = parse("\u{feff}Places\t3\r\nmotifs 莲，鱼、云\u{3000}Café, wave\r\n")
-  expect plan.names_of([0, 1, 2, 3, 4]) == ["莲", "鱼", "云", "Café", "wave"]
-  expect plan.find("CAFE\u{301}") == 3
+  expect plan.names.names_of([0, 1, 2, 3, 4]) == ["莲", "鱼", "云", "Café", "wave"]
+  expect plan.names.find("CAFE\u{301}") == 3
 }
 
 fn problem(text: Str) -> Text {
@@ -158,12 +158,12 @@ test "a damaged plan is read or refused, and never causes a panic" (position: u8
 
 test "a name may be retired twice, and is no longer listed" {
   plan = parse("places 2\nmotifs a\nretired b B\nretired b")
-  expect plan.find("B") == 1 and plan.find_listed("b") is none
-  expect plan.find_listed("a") == 0 and plan.find("c") is none
+  expect plan.names.find("B") == 1 and plan.find_listed("b") is none
+  expect plan.find_listed("a") == 0 and plan.names.find("c") is none
 }
 
 test "a retired motif keeps its partner, and is numbered after the listed ones" {
   plan = parse("places 2\nmotifs a b c\nretired d\nmirror a D\nmirror b c")
-  expect ["A", "b", "d", "x"].map(name => plan.find(name)) == [0, 1, 3, none]
+  expect ["A", "b", "d", "x"].map(name => plan.names.find(name)) == [0, 1, 3, none]
   expect plan.bowl.symmetry.partners == [3, 2, 1, 0] and plan.bowl.listed_count() == 3
 }

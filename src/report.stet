@@ -42,7 +42,7 @@ pub fn standard_form(plan: Plan, ring: Ring) -> Text {
   reading = plan.bowl.symmetry.reading_of(ring, form) else panic("a standard form is a reading")
   direction = if reading.is_mirrored { "counterclockwise, in a mirror" } else { "clockwise" }
   """
-    Standard form: {plan.spell(form)}
+    Standard form: {plan.names.spell(form)}
     That's your ring from place {reading.start + 1}, read {direction}.
     {symmetry_lines(plan, ring).join("\n")}
 
@@ -51,7 +51,7 @@ pub fn standard_form(plan: Plan, ring: Ring) -> Text {
 
 pub fn clash(plan: Plan, ring: Ring, place: Size) -> Text {
   next = (place + 1) % ring.size
-  pair = "{plan.name(ring[place])} at place {place + 1} touches {plan.name(ring[next])} at place {next + 1}"
+  pair = "{plan.names.name_of(ring[place])} at place {place + 1} touches {plan.names.name_of(ring[next])} at place {next + 1}"
   "the ring breaks a neighbor rule, so it has no number: {pair}"
 }
 
@@ -73,7 +73,9 @@ pub fn issued_as(card_numbers: [Int]) -> Text {
   "Issued as {card_numbers.map(number => "card {number}").join(" and ")}.\n"
 }
 
-pub fn list_line(plan: Plan, number: Nat, ring: Ring) -> Text { "{number}\t{plan.spell(ring)}\n" }
+pub fn list_line(plan: Plan, number: Nat, ring: Ring) -> Text {
+  "{number}\t{plan.names.spell(ring)}\n"
+}
 
 pub fn counts(plan: Plan, census: Census) -> Text {
   [rules_section(plan), burnside_section(census), repeats_section(census)].join("\n")
@@ -89,7 +91,7 @@ fn rules_section(plan: Plan) -> Text {
     for b in a..bowl.listed_count() {
       if bowl.may_touch(a, b) { continue }
       why = if bowl.is_written_apart(a, b) { "" } else { " (the mirror image of a rule)" }
-      text.add("Kept apart: {plan.name(a)} and {plan.name(b)}{why}\n")
+      text.add("Kept apart: {plan.names.name_of(a)} and {plan.names.name_of(b)}{why}\n")
     }
   }
 
