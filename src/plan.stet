@@ -1,13 +1,11 @@
-// Reads the educator's plan, which README.md describes, and gives motifs their names.
-import unicode
+// Builds a bowl and its motifs' names from the educator's plan, which README.md describes.
 import ./bowl { Bowl, Places }
 import ./motif_names { Names }
 import ./plan_lines { Line, lines_with, missing, read_lines, single_line }
 import ./rings { Motif, Ring, Symmetry }
 
-pub type Plan { pub readonly bowl: Bowl, pub readonly names: Names, mirrors: Mirrors }
+pub type Plan { pub readonly bowl: Bowl, pub readonly names: Names }
   claim @names.written.size == @bowl.symmetry.partners.size
-  claim @mirrors.agree_with(@names, @bowl.symmetry)
 
 // Finds a motif that isn't retired.
 pub fn Plan.find_listed(self, name: Str) -> Motif? {
@@ -19,61 +17,21 @@ pub fn Plan.find_listed(self, name: Str) -> Motif? {
   if motif < @bowl.listed_count() { motif } else { none }
 }
 
-// Whether a mirror on this crossing would show the same ring, going by all the 'mirror' lines.
-pub spec fn Plan.is_mirror_line(self, ring: [Motif], crossing: Int) -> Bool {
-  every a in 0..ring.size {
-    every b in 0..ring.size {
-      if a + b == crossing or a + b == crossing + ring.size {
-        @names.written.get(ring[a]) is some(name)
-          and @names.is_name_of(@mirrors.partner_of(name), ring[b])
-      }
-    }
-  }
-}
-
-// Returns where a mirror line first crosses the rim, in half places.
-pub fn Plan.mirror_line(self, ring: [Motif]) -> Size? {
-  claim if result is some(crossing) { @is_mirror_line(ring, crossing) }
-  claim every crossing in 0..(result else ring.size) { not @is_mirror_line(ring, crossing) }
-
-  @bowl.symmetry.mirror_line(ring)
-}
-
-// What the 'mirror' lines say, of listed and retired motifs alike.
-type Mirrors { by_key: Map<Text, Text> = Map() }
-
-fn Mirrors.partner_of(self, name: Str) -> Text { @by_key.get(unicode.name_key(name)) else name }
-
-// Whether each motif has the partner that these lines give it, retired or not.
-spec fn Mirrors.agree_with(self, names: Names, symmetry: Symmetry) -> Bool {
-  symmetry.partners.size == names.written.size and every motif, name in names.written {
-    names.find(@partner_of(name)) == symmetry.partners[motif]
-  }
-}
-
-fn read_pair(line: Line, names: Names) -> (Motif, Motif) {
-  [a, b] = line.words else fail line.misused()
-  (read_motif(line, names, a), read_motif(line, names, b))
-}
-
-fn read_motif(line: Line, names: Names, name: Str) -> Motif {
-  names.find(name) else fail line.error("'{name}' isn't on a 'motifs' or 'retired' line")
-}
-
 // The lines may come in any order.
 pub fn parse(text: Str) -> Plan {
+  claim if succeeds {
+    last read_lines returned lines
+      and are_written_partners(lines, result.names, result.bowl.symmetry.partners)
+  }
+
   lines = read_lines(text)
   var names = read_listed(lines)
   places = read_places(lines)
   retired_count = add_retired(lines, edit names)
-  mirrors = read_mirrors(lines, names)
-  partners = names.written.map(name => {
-    names.find(mirrors.partner_of(name)) else panic("a partner is listed or retired")
-  })
-
+  partners = read_partners(lines, names)
   symmetry = Symmetry { partners, has_reflections: read_reflections(lines), retired_count }
   apart = Set.of(lines_with(lines, :apart).map(line => read_pair(line, names)))
-  Plan { bowl: Bowl { places, symmetry, apart }, names, mirrors }
+  Plan { bowl: Bowl { places, symmetry, apart }, names }
 }
 
 fn read_listed(lines: [Line]) -> Names {
@@ -124,16 +82,59 @@ fn read_reflections(lines: [Line]) -> Bool {
   }
 }
 
-fn read_mirrors(lines: [Line], names: Names) -> Mirrors {
-  var mirrors = Mirrors {}
-  for line in lines_with(lines, :mirror) {
-    (first, second) = read_pair(line, names)
-    (a, b) = (names.written[first], names.written[second])
-    for (name, partner) in [(a, b), (b, a)] {
-      earlier = mirrors.by_key.get_or_insert(unicode.name_key(name), partner)
-      if earlier != partner { fail line.error("'{name}' already mirrors '{earlier}'") }
+fn read_pair(line: Line, names: Names) -> (Motif, Motif) {
+  [a, b] = line.words else fail line.misused()
+  (read_motif(line, names, a), read_motif(line, names, b))
+}
+
+fn read_motif(line: Line, names: Names, name: Str) -> Motif {
+  names.find(name) else fail line.error("'{name}' isn't on a 'motifs' or 'retired' line")
+}
+
+// Whether this is a 'mirror' line that names these two motifs, in either order.
+spec fn makes_partners(line: Line, names: Names, a: Motif, b: Motif) -> Bool {
+  line.keyword == :mirror
+    and line.words is [first, second]
+    and ((names.is_name_of(first, a) and names.is_name_of(second, b))
+      or (names.is_name_of(first, b) and names.is_name_of(second, a)))
+}
+
+// Whether each motif, retired or not, has the partner that the lines give it, or else itself.
+spec fn are_written_partners(lines: [Line], names: Names, partners: [Motif]) -> Bool {
+  partners.size == names.written.size and every motif, partner in partners {
+    (partner == motif or any line in lines { makes_partners(line, names, motif, partner) })
+      and every line in lines {
+        every other: Motif {
+          if makes_partners(line, names, motif, other) { other == partner }
+        }
+      }
+  }
+}
+
+fn read_partners(lines: [Line], names: Names) -> List<Motif> {
+  claim if succeeds { are_written_partners(lines, names, result) }
+
+  var partners = Map<Motif, Motif>()
+  for at, line in lines {
+    // The map holds just what the lines so far have said.
+    invariant every motif: Motif {
+      every partner: Motif {
+        (partners.get(motif) == partner)
+          == any seen in lines[..at] { makes_partners(seen, names, motif, partner) }
+      }
     }
+
+    if line.keyword != :mirror { continue }
+    (a, b) = read_pair(line, names)
+    for (motif, partner) in [(a, b), (b, a)] {
+      if partners.get(motif) is some(earlier) and earlier != partner {
+        fail line.error("'{names.name_of(motif)}' already mirrors '{names.name_of(earlier)}'")
+      }
+    }
+
+    partners[a] = b
+    partners[b] = a
   }
 
-  mirrors
+  List.filled_by(names.written.size, motif => partners.get(motif) else Motif(motif))
 }

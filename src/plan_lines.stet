@@ -13,7 +13,7 @@ pub table Keyword | usage: Str {
   retired         | "'retired' takes one name or more"
 }
 
-pub type Line { number: Int, keyword: Keyword, pub readonly words: List<Text> }
+pub type Line { number: Int, pub readonly keyword: Keyword, pub readonly words: List<Text> }
   claim every word in @words { is_name(word) }
 
 pub fn Line.error(self, message: Str) -> PlanError { PlanError { line_number: @number, message } }

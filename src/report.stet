@@ -21,7 +21,7 @@ pub fn too_few(choice: Choice, left: Nat) -> Text {
 
 // The lines that say how a ring repeats, and where its mirror line is if it has one.
 pub fn symmetry_lines(plan: Plan, ring: Ring) -> List<Text> {
-  crossing = plan.mirror_line(ring) else return [repetition(ring)]
+  crossing = plan.bowl.symmetry.mirror_line(ring) else return [repetition(ring)]
   [repetition(ring), mirror_line(crossing)]
 }
 

@@ -54,7 +54,7 @@ test "retiring motifs changes nothing about the rings of the others" (seed: Int)
     (was, now) = (ring_of(before, typed), ring_of(after, typed))
     expect after.bowl.is_design(now) == before.bowl.is_design(was)
     expect ledger.cards_using(after, now) == ledger.cards_using(before, was)
-    expect after.mirror_line(now) == before.mirror_line(was)
+    expect after.bowl.symmetry.mirror_line(now) == before.bowl.symmetry.mirror_line(was)
     if before.bowl.is_design(was) { _ = designs.add(before.bowl.symmetry.standard_form(was)) }
   }
 
