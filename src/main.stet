@@ -99,11 +99,12 @@ claim never uses record_ring except [identify_and_record]
 // Only these draw cards, and each claims that they're in the ledger.
 claim never uses cards.draw except [issue, reprint]
 
-// The ways that a run can fail. Any text is the message for the user.
+// The ways that a command can stop a run. Any text is the message for the user. An io.Error or an
+// UnknownMotif means the same whichever command meets it, so those go straight up to `main`.
 type Failure = refused(Text) | bad_input(Text) | output_lost(Text) | reader_gone
 
 fn read_plan(file: cli.File) -> Plan {
-  text = io.read_text(file.path()) catch e { fail Failure.bad_input(e.unquoted()) }
+  text = io.read_text(file.path())
   plan.parse(text) catch e {
     line = if e.line_number is some(number) { ", line {number}" } else { "" }
     fail Failure.bad_input("{file.text()}{line}: {e.message}")
@@ -124,14 +125,9 @@ fn count(plan: Plan, options: CountOptions) {
   }
 
   // A bad ledger stops the command before anything is printed.
-  unused = if options.ledger is some(file) { find_unused(plan, file) } else { none }
+  unused = if options.ledger is some(file) { read_ledger(file).unused(plan) } else { none }
   print(report.counts(plan, Census(plan.bowl)))
   if unused is some(groups) { print("\n" + report.unused_section(groups)) }
-}
-
-fn find_unused(plan: Plan, file: cli.File) -> List<Unused> {
-  ledger = read_ledger(file)
-  ledger.unused(plan) catch e { fail unknown_motif(e) }
 }
 
 fn read_choice(plan: Plan, repeats: Text?, mirror: Answer?) -> Choice {
@@ -179,7 +175,7 @@ fn decode_ledger(file: cli.File, saved: [u8]) -> Ledger {
   }
 }
 
-fn unknown_motif(unknown: UnknownMotif) -> Failure {
+fn unknown_motif(unknown: UnknownMotif) -> Text {
   advice = if characters.has_comment_mark(unknown.name) {
     "No plan can list or retire a name with a comment mark, so change it in the ledger"
   } else if characters.has_no_width(unknown.name) {
@@ -191,7 +187,7 @@ fn unknown_motif(unknown: UnknownMotif) -> Failure {
       + "it had"
   }
 
-  :bad_input("card {unknown.card_number} has '{unknown.name}', which isn't in the plan. {advice}")
+  "card {unknown.card_number} has '{unknown.name}', which isn't in the plan. {advice}"
 }
 
 // Runs that share a ledger take turns here, so each one sees every card that came before.
@@ -227,14 +223,7 @@ fn record_cards(plan: Plan, choice: Choice, file: cli.File, options: IssueOption
     var rng = random.new(seed)  // This closure may be retried, and has to pick the same again.
     issued = ledger.issue(plan, choice, options.cards, edit rng)
     ledger.encode()
-  }) catch e {
-    fail match e {
-      Failure(failure) => failure
-      io.Error(error) => Failure.bad_input(error.unquoted())
-      UnknownMotif(unknown) => unknown_motif(unknown)
-      TooFewLeft(few) => Failure.refused(report.too_few(choice, few.left))
-    }
-  }
+  })
 
   issued
 }
@@ -266,7 +255,10 @@ fn issue(plan: Plan, file: cli.File, options: IssueOptions) {
   claim if succeeds { cards.draw.calls.size == options.cards }
 
   choice = read_choice(plan, options.repeats, options.mirror)
-  issued = record_cards(plan, choice, file, options)
+  issued = record_cards(plan, choice, file, options) catch TooFewLeft(few) {
+    fail Failure.refused(report.too_few(choice, few.left))
+  }
+
   print_cards(plan, issued) catch failure {
     numbers = issued.map(card => "{card.number}").join(" ")
     io.print_error("bowl: these cards are in the ledger, so use reprint to get them: {numbers}")
@@ -275,7 +267,7 @@ fn issue(plan: Plan, file: cli.File, options: IssueOptions) {
 }
 
 fn read_ledger(file: cli.File) -> Ledger {
-  saved = io.read(file.path()) catch e { fail Failure.bad_input(e.unquoted()) }
+  saved = io.read(file.path())
   decode_ledger(file, saved)
 }
 
@@ -287,7 +279,7 @@ fn reprint(plan: Plan, ledger: Ledger, numbers: [Positive]) {
 
   claim if succeeds { cards.draw.calls.size == numbers.size }
 
-  fitting = ledger.cards_for(plan) catch e { fail unknown_motif(e) }
+  fitting = ledger.cards_for(plan)
   usable = fitting.filter(card => plan.bowl.is_design(card.ring))
   chosen = numbers.map(number => {
     text = ledger.cards.get(number - 1) else {
@@ -319,8 +311,7 @@ fn read_ring(plan: Plan, words: [Text]) -> Ring {
 }
 
 fn find_cards(plan: Plan, file: cli.File, ring: Ring) -> List<Int> {
-  ledger = read_ledger(file)
-  ledger.cards_using(plan, ring) catch e { fail unknown_motif(e) }
+  read_ledger(file).cards_using(plan, ring)
 }
 
 fn print_ring(plan: Plan, ring: Ring) {
@@ -372,11 +363,9 @@ fn record_ring(plan: Plan, file: cli.File, ring: Ring) -> Card {
 
     saved = contents else fail io.error(file.path(), :missing)
     var ledger = decode_ledger(file, saved)
-    recorded = ledger.record(plan, ring) catch UnknownMotif(unknown) { fail unknown_motif(unknown) }
+    recorded = ledger.record(plan, ring)
     ledger.encode()
-  }) catch io.Error(error) {
-    fail Failure.bad_input(error.unquoted())
-  }
+  })
 
   recorded else panic("the ledger was saved without its card")
 }
@@ -390,7 +379,9 @@ fn identify_and_record(plan: Plan, ring: Ring, file: cli.File) {
   claim if succeeds { report.recorded_as returned _ }
 
   // A bad ledger stops the command before anything is printed.
-  claim if fails Failure.bad_input(_) { print never called }
+  claim if fails Failure.bad_input(_) or fails io.Error { .. } or fails UnknownMotif { .. } {
+    print never called
+  }
 
   card = record_ring(plan, file, ring) catch Unavailable(refusal) {
     print_ring(plan, ring)
@@ -442,12 +433,14 @@ fn report_error(exit_code: u8, message: Str) -> u8 {
 
 fn main() -> u8 {
   command = cli.read<Command>("bowl", reject_repeats: true) catch e { return cli.report(e) }
-  run(command) catch failure {
-    return match failure {
-      :refused(message) => report_error(1, message)
-      :bad_input(message) => report_error(2, message)
-      :output_lost(message) => report_error(3, message)
-      :reader_gone => 141
+  run(command) catch e {
+    return match e {
+      Failure(:refused(message)) => report_error(1, message)
+      Failure(:bad_input(message)) => report_error(2, message)
+      io.Error(error) => report_error(2, error.unquoted())
+      UnknownMotif(unknown) => report_error(2, unknown_motif(unknown))
+      Failure(:output_lost(message)) => report_error(3, message)
+      Failure(:reader_gone) => 141
     }
   }
 
