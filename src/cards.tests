@@ -1,5 +1,5 @@
 test "a card shows the rim, lined up even if names are wide" {
-  plan = plan.parse("places 8\nmotifs 莲花 wave fish")
+  plan = Plan.parse("places 8\nmotifs 莲花 wave fish")
   card = Card { number: 7, ring: [0, 1, 2, 2, 0, 1, 2, 2] }
   expect draw(plan, Catalog(plan.bowl), card) == """
     +------------------------------------------+

@@ -2,7 +2,7 @@ import ./picking { TooFewLeft }
 
 // Issues cards, and passes the ledger through its file's format, as a run would.
 fn issued(edit ledger: Ledger, plan_text: Str, wanted: Size) -> List<Text> {
-  plan = plan.parse(plan_text)
+  plan = Plan.parse(plan_text)
   var rng = random.new(1)
   cards = ledger.issue(plan, Choice {}, wanted, edit rng)
   ledger = Ledger.decode(ledger.encode())
@@ -72,7 +72,7 @@ test "an unknown motif stops new cards if the card's mirror image might be stamp
 test "a card that was retyped by hand keeps its number, and still counts as used" {
   var ledger = Ledger { cards: ["", " B，a ", "a\ta"] }
   expect issued(edit ledger, "places 2\nmotifs a b", 1) == ["b b"]
-  expect ledger.cards_for(plan.parse("places 2\nmotifs a b")).map(card => card.number) == [2, 3, 4]
+  expect ledger.cards_for(Plan.parse("places 2\nmotifs a b")).map(card => card.number) == [2, 3, 4]
 }
 
 test "a damaged or foreign file isn't taken for an empty ledger" {

@@ -94,7 +94,7 @@ IdentifyOptions is cli.Cli { ledger as "--ledger FILE" }
 // Only issuing cards and recording a ring change a file.
 claim never uses files except [files.read, record_cards, record_ring]
 claim never uses record_cards except [issue]
-claim never uses record_ring except [identify_and_record]
+claim never uses record_ring except [consult_ledger]
 
 // Only these draw cards, and each claims that they're in the ledger.
 claim never uses cards.draw except [issue, reprint]
@@ -105,7 +105,7 @@ type Failure = refused(Text) | bad_input(Text) | output_lost(Text) | reader_gone
 
 fn read_plan(file: cli.File) -> Plan {
   text = io.read_text(file.path())
-  plan.parse(text) catch e {
+  Plan.parse(text) catch e {
     line = if e.line_number is some(number) { ", line {number}" } else { "" }
     fail Failure.bad_input("{file.text()}{line}: {e.message}")
   }
@@ -314,33 +314,6 @@ fn find_cards(plan: Plan, file: cli.File, ring: Ring) -> List<Int> {
   read_ledger(file).cards_using(plan, ring)
 }
 
-fn print_ring(plan: Plan, ring: Ring) {
-  print(report.standard_form(plan, ring))
-  if plan.bowl.is_design(ring) {
-    catalog = Catalog(plan.bowl)
-    print("Design {catalog.number_of(ring)} of {catalog.total}\n")
-  }
-}
-
-fn identify(plan: Plan, ring: Ring, options: IdentifyOptions) {
-  claim if succeeds and options.ledger is not none {
-    last read_ledger returned ledger and are_known(plan, ledger.cards)
-  }
-
-  // Even when the answer is no, it reports the cards that it found.
-  claim if (succeeds or fails Failure.refused(_)) and options.ledger is not none {
-    last find_cards returned found and report.issued_as(found) returned _
-  }
-
-  // A bad ledger stops the command before anything is printed.
-  numbers = if options.ledger is some(file) { find_cards(plan, file, ring) } else { none }
-  print_ring(plan, ring)
-  if numbers is some(found) { print(report.issued_as(found)) }
-  if plan.bowl.first_clash(ring) is some(place) {
-    fail Failure.refused(report.clash(plan, ring, place))
-  }
-}
-
 // The search for the ring's design and the save share one turn, so no run can take it in between.
 fn record_ring(plan: Plan, file: cli.File, ring: Ring) -> Card {
   claim never uses files except [io.update]
@@ -370,31 +343,70 @@ fn record_ring(plan: Plan, file: cli.File, ring: Ring) -> Card {
   recorded else panic("the ledger was saved without its card")
 }
 
-fn identify_and_record(plan: Plan, ring: Ring, file: cli.File) {
-  // It gives a card's number only once the ring is saved under it.
+// What the ledger has to say about a ring. Each list has the numbers of the cards that use it up.
+type Standing = no_ledger | looked_up(List<Int>) | recorded(Int) | not_recorded(List<Int>)
+
+fn consult_ledger(plan: Plan, ring: Ring, options: IdentifyOptions) -> Standing {
+  file = options.ledger else return :no_ledger
+  if not options.record { return :looked_up(find_cards(plan, file, ring)) }
+  card = record_ring(plan, file, ring) catch Unavailable(refusal) {
+    return :not_recorded(refusal.card_numbers)
+  }
+
+  :recorded(card.number)
+}
+
+fn print_identity(plan: Plan, ring: Ring, standing: Standing) {
+  print(report.standard_form(plan, ring))
+  if plan.bowl.is_design(ring) {
+    catalog = Catalog(plan.bowl)
+    print("Design {catalog.number_of(ring)} of {catalog.total}\n")
+  }
+
+  match standing {
+    :no_ledger => {}
+    :looked_up(numbers) | :not_recorded(numbers) => print(report.issued_as(numbers))
+    :recorded(number) => print(report.recorded_as(number))
+  }
+}
+
+fn identify(plan: Plan, ring: Ring, options: IdentifyOptions) {
+  proved require options.ledger is not none or not options.record
+
+  spec looks_up = options.ledger is not none and not options.record
+  claim if succeeds and looks_up {
+    last read_ledger returned ledger and are_known(plan, ledger.cards)
+  }
+
+  // Even when the answer is no, it reports the cards that it found.
+  claim if (succeeds or fails Failure.refused(_)) and looks_up {
+    last find_cards returned found and report.issued_as(found) returned _
+  }
+
+  // It gives a new card's number only once the ring is saved under it.
   claim before report.recorded_as(number) {
     last record_ring returned card and card.number == number and card.ring == ring
   }
 
-  claim if succeeds { report.recorded_as returned _ }
+  claim if succeeds and options.record { report.recorded_as returned _ }
 
   // A bad ledger stops the command before anything is printed.
   claim if fails Failure.bad_input(_) or fails io.Error { .. } or fails UnknownMotif { .. } {
     print never called
   }
 
-  card = record_ring(plan, file, ring) catch Unavailable(refusal) {
-    print_ring(plan, ring)
-    print(report.issued_as(refusal.card_numbers))
-    fail Failure.refused(report.not_recorded(plan, ring))
+  standing = consult_ledger(plan, ring, options)
+  print_identity(plan, ring, standing) catch failure {
+    if standing is :recorded(number) {
+      io.print_error("bowl: the ring is in the ledger, as card {number}")
+    }
+
+    fail failure
   }
 
-  {
-    print_ring(plan, ring)
-    print(report.recorded_as(card.number))
-  } catch failure {
-    io.print_error("bowl: the ring is in the ledger, as card {card.number}")
-    fail failure
+  if standing is :not_recorded(_) { fail Failure.refused(report.not_recorded(plan, ring)) }
+  if plan.bowl.first_clash(ring) is some(place) {
+    fail Failure.refused(report.clash(plan, ring, place))
   }
 }
 
@@ -409,18 +421,17 @@ fn run(command: Command) {
   claim before record_cards(_, _, _, _) { command is :issue(_, _, _) }
 
   match command {
-    :count(plan, options) => count(read_plan(plan), options)
-    :list(plan, options) => list(read_plan(plan), options)
-    :issue(plan, ledger, options) => issue(read_plan(plan), ledger, options)
-    :reprint(plan, ledger, cards) => reprint(read_plan(plan), read_ledger(ledger), cards)
-    :identify(file, motifs, options) if options.record => {
-      ledger = options.ledger
-        else fail Failure.bad_input("--record needs --ledger, to say where to record the ring")
-      plan = read_plan(file)
-      identify_and_record(plan, read_ring(plan, motifs), ledger)
-    }
-    :identify(file, motifs, options) => {
-      plan = read_plan(file)
+    :count(plan_file, options) => count(read_plan(plan_file), options)
+    :list(plan_file, options) => list(read_plan(plan_file), options)
+    :issue(plan_file, ledger_file, options) => issue(read_plan(plan_file), ledger_file, options)
+    :reprint(plan_file, ledger_file, numbers) =>
+      reprint(read_plan(plan_file), read_ledger(ledger_file), numbers)
+    :identify(plan_file, motifs, options) => {
+      if options.record and options.ledger is none {
+        fail Failure.bad_input("--record needs --ledger, to say where to record the ring")
+      }
+
+      plan = read_plan(plan_file)
       identify(plan, read_ring(plan, motifs), options)
     }
   }

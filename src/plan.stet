@@ -18,7 +18,7 @@ pub fn Plan.find_listed(self, name: Str) -> Motif? {
 }
 
 // The lines may come in any order.
-pub fn parse(text: Str) -> Plan {
+pub fn Plan.parse(text: Str) -> Plan {
   claim if succeeds {
     last read_lines returned lines
       and are_written_partners(lines, result.names, result.bowl.symmetry.partners)

@@ -2,7 +2,7 @@ import random
 import ./words { split_words }
 
 test "reads every kind of line, in any order" {
-  plan = parse("""
+  plan = Plan.parse("""
     # A comment.
     apart wave fish-left  # Another.
     mirror fish-left fish-right
@@ -23,18 +23,18 @@ test "reads every kind of line, in any order" {
 }
 
 test "reflections are different designs unless the plan says otherwise" {
-  expect not parse("places 2\nmotifs a").bowl.symmetry.has_reflections
-  expect not parse("places 2\nmotifs a\nreflections different").bowl.symmetry.has_reflections
+  expect not Plan.parse("places 2\nmotifs a").bowl.symmetry.has_reflections
+  expect not Plan.parse("places 2\nmotifs a\nreflections different").bowl.symmetry.has_reflections
 }
 
 test "reads what editors and keyboards produce" {
-  plan = parse("\u{feff}Places\t3\r\nmotifs 莲，鱼、云\u{3000}Café, wave\r\n")
+  plan = Plan.parse("\u{feff}Places\t3\r\nmotifs 莲，鱼、云\u{3000}Café, wave\r\n")
   expect plan.names.names_of([0, 1, 2, 3, 4]) == ["莲", "鱼", "云", "Café", "wave"]
   expect plan.names.find("CAFE\u{301}") == 3
 }
 
 fn problem(text: Str) -> Text {
-  _ = parse(text) catch e { return "{e.line_number else 0}: {e.message}" }
+  _ = Plan.parse(text) catch e { return "{e.line_number else 0}: {e.message}" }
   "no problem"
 }
 
@@ -68,7 +68,8 @@ test "refuses a line that's unclear or contradicts another" {
 test "either mark starts a comment wherever a word could begin" {
   comment = each("#", "＃") + each("", "c", " c#d ＃ e＃ \u{1b}")
   gap = each(" ", "\t", "\u{a0}", "\u{3000}", ",", "，", "、")
-  plan = parse("\u{feff}{comment}\r\n{gap}{comment}\nplaces 2\nmotifs a 云{gap}{comment}\nmotifs b")
+  plan =
+    Plan.parse("\u{feff}{comment}\r\n{gap}{comment}\nplaces 2\nmotifs a 云{gap}{comment}\nmotifs b")
   expect plan.names.written == ["a", "云", "b"]
 }
 
@@ -111,7 +112,7 @@ test "a plan has the same rules and line numbers with any mix of line ends" (see
     pasted.add(ends[rng.below(ends.size)])
   }
 
-  expect parse(pasted) == parse(lines.join("\n"))
+  expect Plan.parse(pasted) == Plan.parse(lines.join("\n"))
   expect problem(pasted + "motifs") == "{lines.size + 1}: 'motifs' takes one name or more"
 }
 
@@ -119,7 +120,7 @@ test "no other space or control character ends a comment" {
   for code in 0..=0x3000 {
     c = Char.of(u32(code)) else panic("it's below the surrogates")
     if not c.is_space() and not c.is_unsafe_to_print() { continue }
-    plan = parse("places 3\nmotifs a b # note{c}apart a b")
+    plan = Plan.parse("places 3\nmotifs a b # note{c}apart a b")
     expect plan.bowl.apart.has((0, 1)) == line_ends.has("{c}")
   }
 }
@@ -147,7 +148,7 @@ test "a word with no width is refused anywhere but in a comment" {
 
 test "a name may have characters with no width among its others" {
   names: List<Text> = ["e\u{301}", "☁\u{fe0f}", "🐦\u{200d}🔥", "a\u{200c}b"]
-  expect parse("places 3\nmotifs {names.join(" ")}").names.written == names
+  expect Plan.parse("places 3\nmotifs {names.join(" ")}").names.written == names
 }
 
 test "a damaged plan is read or refused, and never causes a panic" (position: u8, new_byte: u8) {
@@ -157,13 +158,13 @@ test "a damaged plan is read or refused, and never causes a panic" (position: u8
 }
 
 test "a name may be retired twice, and is no longer listed" {
-  plan = parse("places 2\nmotifs a\nretired b B\nretired b")
+  plan = Plan.parse("places 2\nmotifs a\nretired b B\nretired b")
   expect plan.names.find("B") == 1 and plan.find_listed("b") is none
   expect plan.find_listed("a") == 0 and plan.names.find("c") is none
 }
 
 test "a retired motif keeps its partner, and is numbered after the listed ones" {
-  plan = parse("places 2\nmotifs a b c\nretired d\nmirror a D\nmirror b c")
+  plan = Plan.parse("places 2\nmotifs a b c\nretired d\nmirror a D\nmirror b c")
   expect ["A", "b", "d", "x"].map(name => plan.names.find(name)) == [0, 1, 3, none]
   expect plan.bowl.symmetry.partners == [3, 2, 1, 0] and plan.bowl.listed_count() == 3
 }

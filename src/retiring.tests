@@ -3,7 +3,7 @@
 import random { Rng }
 import ./catalog { Catalog }
 import ./ledger { Ledger }
-import ./plan { Plan, parse }
+import ./plan { Plan }
 import ./rings { Ring }
 
 // The plan's lines, apart from 'motifs' and 'retired'.
@@ -42,8 +42,8 @@ test "retiring motifs changes nothing about the rings of the others" (seed: Int)
   listed = names.filter(name => not retired.has(name))
   places = 1 + rng.below(3)
   rules = drawn_rules(places, names, edit rng)
-  before = parse("{rules}motifs {names.join(" ")}")
-  after = parse("{rules}motifs {listed.join(" ")}\nretired {retired.join(" ")}")
+  before = Plan.parse("{rules}motifs {names.join(" ")}")
+  after = Plan.parse("{rules}motifs {listed.join(" ")}\nretired {retired.join(" ")}")
 
   // Every ring is on a card, so a ring's cards also say which rings are the same design.
   cards = every_ring(places, names).map(card => "\"{card.join(" ")}\"")
