@@ -1,4 +1,5 @@
-// The command line. Only this module reads and writes anything.
+// The command line. Only this module reads and writes anything. Apart from the help, it leaves the
+// wording to report.stet for standard output, and to messages.stet for standard error.
 import big { Nat }
 import cli
 import io
@@ -9,9 +10,9 @@ import ./burnside
 import ./cards
 import ./catalog { Catalog }
 import ./census { Census }
-import ./characters
 import ./choice { Choice }
 import ./ledger { Card, Ledger, Unavailable, UnknownMotif, are_known, is_addition }
+import ./messages
 import ./picking { TooFewLeft, Unused }
 import ./plan { Plan }
 import ./report
@@ -105,19 +106,18 @@ type Failure = refused(Text) | bad_input(Text) | output_lost(Text) | reader_gone
 
 fn read_plan(file: cli.File) -> Plan {
   text = io.read_text(file.path())
-  Plan.parse(text) catch e {
-    line = if e.line_number is some(number) { ", line {number}" } else { "" }
-    fail Failure.bad_input("{file.text()}{line}: {e.message}")
-  }
+  Plan.parse(text) catch e { fail Failure.bad_input(messages.bad_plan(file.text(), e)) }
 }
 
 // `io.with_stdout` would end the run at a closed pipe, before `issue` could say what it recorded.
 fn print(text: Str) {
   io.write_stdout(text) catch e {
     if e.reason is :closed { fail Failure.reader_gone }
-    fail Failure.output_lost("the output is incomplete: {e.unquoted()}")
+    fail Failure.output_lost(messages.output_lost(e))
   }
 }
+
+fn print_note(message: Str) { io.print_error("bowl: {message}") }
 
 fn count(plan: Plan, options: CountOptions) {
   claim if succeeds and options.ledger is not none {
@@ -140,12 +140,8 @@ fn read_choice(plan: Plan, repeats: Text?, mirror: Answer?) -> Choice {
 fn read_rows(places: Places, text: Str) -> List<Places> {
   rows = burnside.divisors(places)
   text.split(',').map(digits => {
-    rows.first_where(row => digits.parse_digits(10) == row) else {
-      allowed = rows.map(row => "{row}").join(", ")
-      fail Failure.bad_input(
-        "--repeats takes any of these numbers, joined by commas with no spaces: {allowed}"
-      )
-    }
+    rows.first_where(row => digits.parse_digits(10) == row)
+      else fail Failure.bad_input(messages.bad_repeats(rows))
   })
 }
 
@@ -153,41 +149,20 @@ fn list(plan: Plan, options: ListOptions) {
   choice = read_choice(plan, options.repeats, options.mirror)
   catalog = Catalog(plan.bowl)
   if options.from?.value is some(number) and not catalog.has_number(number) {
-    fail Failure.refused(
-      "there's no design {number}, since the plan has {report.designs(catalog.total)}"
-    )
+    fail Failure.refused(messages.no_such_design(number, catalog.total))
   }
 
   stopped_at = catalog.each_match(choice, options.from?.value, options.limit, (number, ring) => {
     print(report.list_line(plan, number, ring))
   })
 
-  if stopped_at is some(last) {
-    io.print_error(
-      "bowl: that's up to number {last}, of {report.designs(catalog.total)}; see --from and --limit"
-    )
-  }
+  if stopped_at is some(last) { print_note(messages.more_designs(last, catalog.total)) }
 }
 
 fn decode_ledger(file: cli.File, saved: [u8]) -> Ledger {
   Ledger.decode(saved) catch e {
-    fail Failure.bad_input("{file.text()} isn't a ledger, or is damaged: {e}")
+    fail Failure.bad_input(messages.damaged_ledger(file.text(), e))
   }
-}
-
-fn unknown_motif(unknown: UnknownMotif) -> Text {
-  advice = if characters.has_comment_mark(unknown.name) {
-    "No plan can list or retire a name with a comment mark, so change it in the ledger"
-  } else if characters.has_no_width(unknown.name) {
-    "No plan can list or retire a name with no width ({characters.code_points(unknown.name)}), "
-      + "so change it in the ledger"
-  } else {
-    "If it's mistyped, correct it in the ledger. If you renamed it, rename it in the ledger too. "
-      + "If it's gone, add 'retired {unknown.name}' to the plan, and keep any 'mirror' line that "
-      + "it had"
-  }
-
-  "card {unknown.card_number} has '{unknown.name}', which isn't in the plan. {advice}"
 }
 
 // Runs that share a ledger take turns here, so each one sees every card that came before.
@@ -216,7 +191,7 @@ fn record_cards(plan: Plan, choice: Choice, file: cli.File, options: IssueOption
 
     // A mistyped name mustn't start an empty ledger, which would make every design look unused.
     if contents is none and not options.new {
-      fail Failure.bad_input("{file.text()}: no such ledger. To start one, add --new")
+      fail Failure.bad_input(messages.no_ledger(file.text()))
     }
 
     var ledger = if contents is some(saved) { decode_ledger(file, saved) } else { Ledger() }
@@ -256,12 +231,11 @@ fn issue(plan: Plan, file: cli.File, options: IssueOptions) {
 
   choice = read_choice(plan, options.repeats, options.mirror)
   issued = record_cards(plan, choice, file, options) catch TooFewLeft(few) {
-    fail Failure.refused(report.too_few(choice, few.left))
+    fail Failure.refused(messages.too_few(choice, few.left))
   }
 
   print_cards(plan, issued) catch failure {
-    numbers = issued.map(card => "{card.number}").join(" ")
-    io.print_error("bowl: these cards are in the ledger, so use reprint to get them: {numbers}")
+    print_note(messages.cards_were_saved(issued))
     fail failure
   }
 }
@@ -282,13 +256,10 @@ fn reprint(plan: Plan, ledger: Ledger, numbers: [Positive]) {
   fitting = ledger.cards_for(plan)
   usable = fitting.filter(card => plan.bowl.is_design(card.ring))
   chosen = numbers.map(number => {
-    text = ledger.cards.get(number - 1) else {
-      issued = ledger.cards.size.with_noun("card", "cards")
-      fail Failure.refused("there's no card {number}, since the ledger has {issued}")
-    }
-
+    text = ledger.cards.get(number - 1)
+      else fail Failure.refused(messages.no_such_card(number, ledger.cards.size))
     usable.first_where(card => card.number == number)
-      else fail Failure.refused("card {number} no longer fits the plan: {text}")
+      else fail Failure.refused(messages.card_no_longer_fits(number, text))
   })
 
   print_cards(plan, chosen)
@@ -299,12 +270,10 @@ fn read_ring(plan: Plan, words: [Text]) -> Ring {
     plan.names.is_spelling(words.join(" "), result) and plan.bowl.symmetry.can_stamp(result)
   }
 
-  ring = split_words(words.join(" ")).map(
-    name => plan.find_listed(name) else fail Failure.bad_input("'{name}' isn't a motif in the plan")
-  )
+  ring = split_words(words.join(" "))
+    .map(name => plan.find_listed(name) else fail Failure.bad_input(messages.not_a_motif(name)))
   if ring.size != plan.bowl.places {
-    found = ring.size.with_noun("motif", "motifs")
-    fail Failure.bad_input("the ring has {found}, but the plan calls for {plan.bowl.places}")
+    fail Failure.bad_input(messages.wrong_ring_size(ring.size, plan.bowl.places))
   }
 
   ring
@@ -360,7 +329,7 @@ fn print_identity(plan: Plan, ring: Ring, standing: Standing) {
   print(report.standard_form(plan, ring))
   if plan.bowl.is_design(ring) {
     catalog = Catalog(plan.bowl)
-    print("Design {catalog.number_of(ring)} of {catalog.total}\n")
+    print(report.design_number(catalog.number_of(ring), catalog.total))
   }
 
   match standing {
@@ -397,16 +366,13 @@ fn identify(plan: Plan, ring: Ring, options: IdentifyOptions) {
 
   standing = consult_ledger(plan, ring, options)
   print_identity(plan, ring, standing) catch failure {
-    if standing is :recorded(number) {
-      io.print_error("bowl: the ring is in the ledger, as card {number}")
-    }
-
+    if standing is :recorded(number) { print_note(messages.ring_was_saved(number)) }
     fail failure
   }
 
-  if standing is :not_recorded(_) { fail Failure.refused(report.not_recorded(plan, ring)) }
+  if standing is :not_recorded(_) { fail Failure.refused(messages.not_recorded(plan, ring)) }
   if plan.bowl.first_clash(ring) is some(place) {
-    fail Failure.refused(report.clash(plan, ring, place))
+    fail Failure.refused(messages.clash(plan, ring, place))
   }
 }
 
@@ -428,7 +394,7 @@ fn run(command: Command) {
       reprint(read_plan(plan_file), read_ledger(ledger_file), numbers)
     :identify(plan_file, motifs, options) => {
       if options.record and options.ledger is none {
-        fail Failure.bad_input("--record needs --ledger, to say where to record the ring")
+        fail Failure.bad_input(messages.record_needs_ledger)
       }
 
       plan = read_plan(plan_file)
@@ -449,7 +415,7 @@ fn main() -> u8 {
       Failure(:refused(message)) => report_error(1, message)
       Failure(:bad_input(message)) => report_error(2, message)
       io.Error(error) => report_error(2, error.unquoted())
-      UnknownMotif(unknown) => report_error(2, unknown_motif(unknown))
+      UnknownMotif(unknown) => report_error(2, messages.unknown_motif(unknown))
       Failure(:output_lost(message)) => report_error(3, message)
       Failure(:reader_gone) => 141
     }

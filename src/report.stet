@@ -1,23 +1,13 @@
-// The text that the commands print.
+// Words the answers that go to standard output. cards.stet draws the cards among them.
 import big { Nat }
 import unicode
 import ./burnside { Move }
 import ./census { Census, Group }
-import ./choice { Choice }
 import ./picking { Unused }
 import ./plan { Plan }
 import ./rings { Ring }
 
 pub fn with_commas(number: Nat) -> Text { number.decimal().with_commas() }
-
-pub fn designs(count: Nat, noun: Str = "design") -> Text {
-  if count == Nat.from_u64(1) { "1 {noun}" } else { "{with_commas(count)} {noun}s" }
-}
-
-pub fn too_few(choice: Choice, left: Nat) -> Text {
-  noun = if choice.is_everything() { "design" } else { "matching design" }
-  "no cards were issued, since the plan has {designs(left, noun)} left"
-}
 
 // The lines that say how a ring repeats, and where its mirror line is if it has one.
 pub fn symmetry_lines(plan: Plan, ring: Ring) -> List<Text> {
@@ -49,23 +39,9 @@ pub fn standard_form(plan: Plan, ring: Ring) -> Text {
     """
 }
 
-pub fn clash(plan: Plan, ring: Ring, place: Size) -> Text {
-  next = (place + 1) % ring.size
-  pair = "{plan.names.name_of(ring[place])} at place {place + 1} touches {plan.names.name_of(ring[next])} at place {next + 1}"
-  "the ring breaks a neighbor rule, so it has no number: {pair}"
-}
+pub fn design_number(number: Nat, total: Nat) -> Text { "Design {number} of {total}\n" }
 
 pub fn recorded_as(card_number: Int) -> Text { "Recorded as card {card_number}.\n" }
-
-pub fn not_recorded(plan: Plan, ring: Ring) -> Text {
-  why: Text = if plan.bowl.first_clash(ring) is some(place) {
-    clash(plan, ring, place)
-  } else {
-    "the ring's design is already on a card"
-  }
-
-  "{why}. Nothing was recorded"
-}
 
 // Older cards may share a design, if they were issued while reflections counted as different.
 pub fn issued_as(card_numbers: [Int]) -> Text {
