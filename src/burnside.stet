@@ -2,6 +2,7 @@
 // the number of rings that each leaves unchanged.
 import big { Nat }
 import ./bowl { Bowl, Places }
+import ./naturals { nat }
 import ./ring_graph { Axis, RingGraph }
 
 pub type Move =
@@ -36,9 +37,7 @@ pub fn symmetry_count(terms: [Term]) -> Size { terms.sum(term => term.symmetries
 
 pub fn total_unchanged(terms: [Term]) -> Nat {
   var total = Nat.zero()
-  for term in terms {
-    total = total.add(term.unchanged.mul(Nat.from_u64(u64(term.symmetries))))
-  }
+  for term in terms { total = total.add(term.unchanged.mul(nat(term.symmetries))) }
 
   total
 }
@@ -51,7 +50,7 @@ pub fn average(terms: [Term]) -> Nat {
 pub fn divide_exactly(total: Nat, divisor: Size) -> Nat {
   claim result.value() * divisor == total.value()
 
-  division = total.div_rem(Nat.from_u64(u64(divisor))) else panic("there's always a symmetry")
+  division = total.div_rem(nat(divisor)) else panic("there's always a symmetry")
   if not division.remainder.is_zero() { panic("a count of rings doesn't divide into designs") }
   division.quotient
 }

@@ -3,6 +3,7 @@ import big { Nat }
 import ./bowl { Bowl }
 import ./census { count_matching }
 import ./choice { Choice }
+import ./naturals { nat }
 import ./rings { Motif, Ring }
 
 // A catalog of just some designs numbers them among themselves, which finds them quickly however
@@ -35,7 +36,7 @@ fn is_matching_design(bowl: Bowl, choice: Choice, ring: Ring) -> Bool {
 }
 
 fn less_used(designs: Nat, used: Size) -> Nat {
-  designs.checked_sub(Nat.from_u64(u64(used))) else panic("more designs are used than exist")
+  designs.checked_sub(nat(used)) else panic("more designs are used than exist")
 }
 
 // The floor has to be a Lyndon word.
@@ -56,7 +57,7 @@ pub fn Catalog.number_of(self, ring: Ring) -> Nat {
 fn Catalog.first_number_from(self, ring: Ring) -> Nat {
   // A standard form's shortest unit is a Lyndon word, and no other design starts with it earlier.
   form = @bowl.symmetry.standard_form(ring)
-  @count_before(form[..rings.unit_size(form)]).add(Nat.from_u64(1))
+  @count_before(form[..rings.unit_size(form)]).add(nat(1))
 }
 
 pub fn Catalog.has_number(self, number: Nat) -> Bool {
@@ -110,12 +111,12 @@ pub fn Catalog.each_match<E>(
   matching = Catalog(@bowl, choice)
   has_same_numbers = matching.total == @total
   first = match from {
-    none => Nat.from_u64(1)
+    none => nat(1)
     some(number) if has_same_numbers => number
     some(number) => matching.first_number_from(@design(number))
   }
 
-  last = first.add(Nat.from_u64(u64(limit - 1)))
+  last = first.add(nat(limit - 1))
   var visited: Nat? = none
   matching.each_design(first, last, (position, ring) => {
     number = if has_same_numbers { position } else { @number_of(ring) }

@@ -23,11 +23,8 @@ test "a range of numbers gives just those designs" (sketch: Sketch, skipped: u8,
     if first <= index + 1 <= last { expected.push("{index + 1} {design}") }
   }
 
-  Catalog(bowl).each_design(
-    Nat.from_u64(u64(first)),
-    Nat.from_u64(u64(last)),
-    (number, ring) => visited.push("{number} {ring}"),
-  )
+  Catalog(bowl)
+    .each_design(nat(first), nat(last), (number, ring) => visited.push("{number} {ring}"))
   expect visited == expected
 }
 
@@ -35,7 +32,7 @@ test "numbers lead back to their designs on larger bowls" (sketch: Sketch, extra
   bowl = Bowl { ..sketch.bowl(), places: 8 + extra % 11 }
   catalog = Catalog(bowl)
   division = Nat.from_u64(pick *% 0x9e37_79b9_7f4a_7c15).div_rem(catalog.total) else return
-  number = division.remainder.add(Nat.from_u64(1))
+  number = division.remainder.add(nat(1))
 
   design = catalog.design(number)
   expect design.size == bowl.places and model.is_allowed(bowl, design)
@@ -45,7 +42,7 @@ test "numbers lead back to their designs on larger bowls" (sketch: Sketch, extra
 
 fn any_number(catalog: Catalog, edit rng: Rng) -> Nat? {
   division = try Nat.from_bytes(rng.bytes(24)).div_rem(catalog.total)
-  division.remainder.add(Nat.from_u64(1))
+  division.remainder.add(nat(1))
 }
 
 test "numbers lead to the reference's designs on real bowls" (seed: Int) {
@@ -57,7 +54,7 @@ test "numbers lead to the reference's designs on real bowls" (seed: Int) {
 
   drawn = any_number(catalog, edit rng) else return
   number = match rng.below(6) {
-    0 => Nat.from_u64(1)
+    0 => nat(1)
     1 => catalog.total
     else => drawn
   }
@@ -113,11 +110,11 @@ test "the matches from any number keep their numbers" (sketch: Sketch, seed: Int
     var expected = List<(Nat, Ring)>(), visited = List<(Nat, Ring)>()
     for index, design in designs {
       if index + 1 >= from and model.matches(bowl, choice, design) {
-        expected.push((Nat.from_u64(u64(index + 1)), design))
+        expected.push((nat(index + 1), design))
       }
     }
 
-    start = if from == 0 { none } else { Nat.from_u64(u64(from)) }
+    start = if from == 0 { none } else { nat(from) }
     stopped_at =
       Catalog(bowl).each_match(choice, start, limit, (number, ring) => visited.push((number, ring)))
     expect visited == expected.first_items(limit)

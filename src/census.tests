@@ -1,5 +1,6 @@
 import random
 import ./model { Sketch, plain_bowl }
+import ./naturals { nat }
 import ./reference
 
 test "each group matches sorting the designs by hand" (sketch: Sketch) {
@@ -12,8 +13,7 @@ test "each group matches sorting the designs by hand" (sketch: Sketch) {
     expect "{group.designs}" == "{members.size}"
 
     mirrored = members.count(ring => model.is_own_mirror_image(bowl, ring))
-    expect group.mirrored
-      == if bowl.symmetry.has_reflections { Nat.from_u64(u64(mirrored)) } else { none }
+    expect group.mirrored == if bowl.symmetry.has_reflections { nat(mirrored) } else { none }
   }
 }
 

@@ -7,6 +7,7 @@ import ./bowl { Places }
 import ./characters { code_points, has_comment_mark, has_no_width }
 import ./choice { Choice }
 import ./ledger { Card, UnknownMotif }
+import ./naturals { nat }
 import ./plan { Plan }
 import ./plan_lines { PlanError }
 import ./report { with_commas }
@@ -46,7 +47,7 @@ pub fn unknown_motif(unknown: UnknownMotif) -> Text {
 }
 
 fn designs(count: Nat, noun: Str = "design") -> Text {
-  if count == Nat.from_u64(1) { "1 {noun}" } else { "{with_commas(count)} {noun}s" }
+  if count == nat(1) { "1 {noun}" } else { "{with_commas(count)} {noun}s" }
 }
 
 pub fn no_such_design(number: Nat, total: Nat) -> Text {

@@ -6,6 +6,7 @@ import ./bowl { Bowl, Places }
 import ./burnside
 import ./catalog { Catalog, count_unused }
 import ./choice { Choice }
+import ./naturals { nat }
 import ./rings { Ring }
 
 pub data TooFewLeft { left: Nat }
@@ -92,8 +93,6 @@ fn standard_forms(bowl: Bowl, all: [Ring]) -> Set<Ring> {
   for ring in all { _ = forms.add(bowl.symmetry.standard_form(ring)) }
   forms
 }
-
-fn nat(number: Int) -> Nat { Nat.from_u64(u64(number)) }
 
 fn shuffled_designs(catalog: Catalog, edit rng: Rng) -> List<Ring> {
   var designs = List<Ring>()

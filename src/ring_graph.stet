@@ -4,6 +4,7 @@
 // The graph can also leave out the designs that come before a floor, which is how they're numbered.
 import big { Nat }
 import ./bowl { Bowl, Places }
+import ./naturals { nat }
 import ./rings { Motif }
 import ./walks { Graph, Node }
 
@@ -110,7 +111,7 @@ pub fn RingGraph.mirrored_rings(self, places: Places, axis: Axis) -> Nat {
   var total = Nat.zero()
   for node in halves.nodes {
     endings = @ways_to_end(axis.end, @states[node])
-    total = total.add(halves.count(node).mul(Nat.from_u64(u64(endings))))
+    total = total.add(halves.count(node).mul(nat(endings)))
   }
 
   total

@@ -1,5 +1,6 @@
 // Counts the walks in a directed graph, exactly.
 import big { Nat }
+import ./naturals { nat }
 import ./tally { Tally }
 
 pub type Node = Size
@@ -68,7 +69,7 @@ fn closed_walks_from_loops(all_loops: [Loops], max_length: Size) -> List<Nat> {
     for loops in all_loops {
       if loops.length > length { break }
       ways = if loops.length == length {
-        loops.count.mul(Nat.from_u64(u64(length)))
+        loops.count.mul(nat(length))
       } else {
         loops.count.mul(closed[length - loops.length])
       }

@@ -33,6 +33,6 @@ test "the counts match following every walk" (edges: Edges) {
 
 test "counts don't overflow" {
   graph = Graph { edges: List.filled(3, edges_to([0, 1, 2])) }
-  expect graph.closed_walks(3, 200)[200] == Nat.from_u64(3).pow(200)
-  expect graph.walks_from([0], 200).count(1) == Nat.from_u64(3).pow(199)
+  expect graph.closed_walks(3, 200)[200] == nat(3).pow(200)
+  expect graph.walks_from([0], 200).count(1) == nat(3).pow(199)
 }
