@@ -13,7 +13,7 @@ pub fn draw(plan: Plan, catalog: Catalog, card: Card) -> Text {
   heading: List<Text> = [
     "Card {card.number}",
     "Design {catalog.number_of(card.ring)}",
-    "    of {catalog.total}",
+    "    of {catalog.total()}",
     "",
   ]
   instructions: List<Text> = ["", "Stamp clockwise, as seen from above."]

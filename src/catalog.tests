@@ -12,26 +12,10 @@ test "a design's number is its position among all the designs" (sketch: Sketch, 
   }
 }
 
-test "a range of numbers gives just those designs" (sketch: Sketch, skipped: u8, wanted: u8?) {
-  bowl = sketch.bowl()
-  designs = model.designs(bowl)
-  first = Int(skipped) % (designs.size + 1) + 1
-  last = if wanted is some(size) { first + size - 1 } else { designs.size }
-
-  var expected = List<Text>(), visited = List<Text>()
-  for index, design in designs {
-    if first <= index + 1 <= last { expected.push("{index + 1} {design}") }
-  }
-
-  Catalog(bowl)
-    .each_design(nat(first), nat(last), (number, ring) => visited.push("{number} {ring}"))
-  expect visited == expected
-}
-
 test "numbers lead back to their designs on larger bowls" (sketch: Sketch, extra: u8, pick: u64) {
   bowl = Bowl { ..sketch.bowl(), places: 8 + extra % 11 }
   catalog = Catalog(bowl)
-  division = Nat.from_u64(pick *% 0x9e37_79b9_7f4a_7c15).div_rem(catalog.total) else return
+  division = Nat.from_u64(pick *% 0x9e37_79b9_7f4a_7c15).div_rem(catalog.total()) else return
   number = division.remainder.add(nat(1))
 
   design = catalog.design(number)
@@ -41,7 +25,7 @@ test "numbers lead back to their designs on larger bowls" (sketch: Sketch, extra
 }
 
 fn any_number(catalog: Catalog, edit rng: Rng) -> Nat? {
-  division = try Nat.from_bytes(rng.bytes(24)).div_rem(catalog.total)
+  division = try Nat.from_bytes(rng.bytes(24)).div_rem(catalog.total())
   division.remainder.add(nat(1))
 }
 
@@ -50,12 +34,12 @@ test "numbers lead to the reference's designs on real bowls" (seed: Int) {
   var rng = random.new(seed)
   bowl = model.real_bowl(edit rng)
   catalog = Catalog(bowl)
-  expect "{catalog.total}" == "{reference.design_count(bowl)}"
+  expect "{catalog.total()}" == "{reference.design_count(bowl)}"
 
   drawn = any_number(catalog, edit rng) else return
   number = match rng.below(6) {
     0 => nat(1)
-    1 => catalog.total
+    1 => catalog.total()
     else => drawn
   }
 

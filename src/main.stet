@@ -149,14 +149,14 @@ fn list(plan: Plan, options: ListOptions) {
   choice = read_choice(plan, options.repeats, options.mirror)
   catalog = Catalog(plan.bowl)
   if options.from?.value is some(number) and not catalog.has_number(number) {
-    fail Failure.refused(messages.no_such_design(number, catalog.total))
+    fail Failure.refused(messages.no_such_design(number, catalog.total()))
   }
 
   stopped_at = catalog.each_match(choice, options.from?.value, options.limit, (number, ring) => {
     print(report.list_line(plan, number, ring))
   })
 
-  if stopped_at is some(last) { print_note(messages.more_designs(last, catalog.total)) }
+  if stopped_at is some(last) { print_note(messages.more_designs(last, catalog.total())) }
 }
 
 fn decode_ledger(file: cli.File, saved: [u8]) -> Ledger {
@@ -329,7 +329,7 @@ fn print_identity(plan: Plan, ring: Ring, standing: Standing) {
   print(report.standard_form(plan, ring))
   if plan.bowl.is_design(ring) {
     catalog = Catalog(plan.bowl)
-    print(report.design_number(catalog.number_of(ring), catalog.total))
+    print(report.design_number(catalog.number_of(ring), catalog.total()))
   }
 
   match standing {

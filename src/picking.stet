@@ -1,13 +1,13 @@
-// Picks designs that nobody has been given. The catalog only proposes rings, and `Picks.offer`
+// Picks designs that nobody has been given. A Selection only proposes rings, and `Picks.offer`
 // decides, so a slip in the counting could never put a bad, repeated or unwanted design on a card.
 import big { Nat }
 import random { Rng }
 import ./bowl { Bowl, Places }
 import ./burnside
-import ./catalog { Catalog, count_unused }
 import ./choice { Choice }
 import ./naturals { nat }
 import ./rings { Ring }
+import ./selection { Selection }
 
 pub data TooFewLeft { left: Nat }
 
@@ -31,31 +31,28 @@ pub fn pick(bowl: Bowl, choice: Choice, earlier: [Ring], wanted: Int, edit rng: 
   }
 
   // It refuses just when more are wanted than `unused_by_row` would show.
-  claim succeeds == (wanted <= count_unused(bowl, choice, standard_forms(bowl, earlier)).value())
+  claim succeeds == (wanted <= Selection(bowl, choice, standard_forms(bowl, earlier)).size.value())
 
   var picks = Picks(bowl, choice, earlier)
-  left = count_unused(bowl, choice, picks.forms)
+  unused = Selection(bowl, choice, picks.forms)
+  left = unused.size
   if left.compare(nat(wanted)) < 0 { fail TooFewLeft { left } }
 
   // With nothing chosen, used designs are drawn too and passed over, so that a seed keeps giving
   // the cards that it always has.
-  catalog = if choice.is_everything() {
-    Catalog(bowl)
-  } else {
-    Catalog.unused(bowl, choice, picks.forms)
-  }
+  pool = if choice.is_everything() { Selection(bowl) } else { unused }
 
-  used = catalog.total.checked_sub(left) else panic("more designs are left than exist")
+  used = pool.size.checked_sub(left) else panic("more designs are left than exist")
 
   // Guessing works at least half the time, unless there are few enough designs to list them all.
-  is_crowded = catalog.total.compare(used.add(nat(wanted)).mul(nat(2))) <= 0
-  var deck = if is_crowded { shuffled_designs(catalog, edit rng) } else { List<Ring>() }
+  is_crowded = pool.size.compare(used.add(nat(wanted)).mul(nat(2))) <= 0
+  var deck = if is_crowded { shuffled_designs(pool, edit rng) } else { List<Ring>() }
   while picks.picked.size < wanted {
     picks.offer(
       if is_crowded {
         deck.pop() else panic("fewer designs were listed than counted")
       } else {
-        catalog.design(random_number(catalog.total, edit rng))
+        pool.design_at(random_number(pool.size, edit rng))
       }
     )
   }
@@ -80,8 +77,8 @@ pub fn unused_by_row(bowl: Bowl, earlier: [Ring]) -> List<Unused> {
   taken = standard_forms(bowl, earlier)
   var rows = List<Unused>()
   for repeats in burnside.divisors(bowl.places) {
-    designs = count_unused(bowl, Choice { repeats: [repeats] }, taken)
-    mirrored = count_unused(bowl, Choice { repeats: [repeats], is_mirrored: true }, taken)
+    designs = Selection(bowl, Choice { repeats: [repeats] }, taken).size
+    mirrored = Selection(bowl, Choice { repeats: [repeats], is_mirrored: true }, taken).size
     rows.push(Unused { repeats, designs, mirrored })
   }
 
@@ -94,9 +91,9 @@ fn standard_forms(bowl: Bowl, all: [Ring]) -> Set<Ring> {
   forms
 }
 
-fn shuffled_designs(catalog: Catalog, edit rng: Rng) -> List<Ring> {
+fn shuffled_designs(pool: Selection, edit rng: Rng) -> List<Ring> {
   var designs = List<Ring>()
-  catalog.each_design(nat(1), catalog.total, (_, ring) => designs.push(ring))
+  pool.each_design(nat(1), pool.size, (_, ring) => designs.push(ring))
   rng.shuffle(edit designs)
   designs
 }
@@ -130,9 +127,9 @@ fn Picks.offer(edit self, ring: Ring) {
   claim identical(@bowl, old @bowl) and @choice == old @choice and @earlier == old @earlier
   claim @picked.size <= old @picked.size + 1
 
-  if not @bowl.is_design(ring) { panic("the catalog has a ring that breaks the rules") }
+  if not @bowl.is_design(ring) { panic("the selection has a ring that breaks the rules") }
   if not @choice.matches(@bowl.symmetry, ring) {
-    panic("the catalog has a ring that wasn't chosen")
+    panic("the selection has a ring that wasn't chosen")
   }
 
   form = @bowl.symmetry.standard_form(ring)

@@ -58,5 +58,5 @@ test "retiring motifs changes nothing about the rings of the others" (seed: Int)
     if before.bowl.is_design(was) { _ = designs.add(before.bowl.symmetry.standard_form(was)) }
   }
 
-  expect "{Catalog(after.bowl).total}" == "{designs.size}"
+  expect "{Catalog(after.bowl).total()}" == "{designs.size}"
 }
