@@ -38,26 +38,46 @@ pub fn pick(bowl: Bowl, choice: Choice, earlier: [Ring], wanted: Int, edit rng: 
   left = unused.size
   if left.compare(nat(wanted)) < 0 { fail TooFewLeft { left } }
 
-  // With nothing chosen, used designs are drawn too and passed over, so that a seed keeps giving
-  // the cards that it always has.
-  pool = if choice.is_everything() { Selection(bowl) } else { unused }
-
-  used = pool.size.checked_sub(left) else panic("more designs are left than exist")
-
-  // Guessing works at least half the time, unless there are few enough designs to list them all.
-  is_crowded = pool.size.compare(used.add(nat(wanted)).mul(nat(2))) <= 0
-  var deck = if is_crowded { shuffled_designs(pool, edit rng) } else { List<Ring>() }
-  while picks.picked.size < wanted {
-    picks.offer(
-      if is_crowded {
-        deck.pop() else panic("fewer designs were listed than counted")
-      } else {
-        pool.design_at(random_number(pool.size, edit rng))
-      }
-    )
-  }
-
+  var source = Source(pool_for(choice, unused), left, wanted, edit rng)
+  while picks.picked.size < wanted { picks.offer(source.draw(edit rng)) }
   picks.picked
+}
+
+// Returns the designs to draw from. With nothing chosen, that includes the used ones, which
+// `Picks.offer` passes over, so that a seed keeps giving the cards that it always has.
+fn pool_for(choice: Choice, take unused: Selection) -> Selection {
+  if choice.is_everything() { Selection(unused.bowl) } else { unused }
+}
+
+// The two ways to draw designs from a pool. A deck gives each once, but guesses may repeat.
+type Source = deck(List<Ring>) | guesses(Selection)
+
+// Guessing works at least half the time, unless there are few enough designs to list them all.
+fn Source.new(take pool: Selection, left: Nat, wanted: Int, edit rng: Rng) -> Source {
+  used = pool.size.checked_sub(left) else panic("more designs are left than exist")
+  is_crowded = pool.size.compare(used.add(nat(wanted)).mul(nat(2))) <= 0
+  if is_crowded { :deck(shuffled_designs(pool, edit rng)) } else { :guesses(pool) }
+}
+
+fn Source.draw(edit self, edit rng: Rng) -> Ring {
+  match edit self {
+    :deck(designs) => designs.pop() else panic("fewer designs were listed than counted")
+    :guesses(pool) => pool.design_at(random_position(pool, edit rng))
+  }
+}
+
+fn shuffled_designs(pool: Selection, edit rng: Rng) -> List<Ring> {
+  var designs = List<Ring>()
+  pool.each_design(nat(1), pool.size, (_, ring) => designs.push(ring))
+  rng.shuffle(edit designs)
+  designs
+}
+
+// The eight extra bytes make the bias too small to matter.
+fn random_position(pool: Selection, edit rng: Rng) -> Nat {
+  noise = Nat.from_bytes(rng.bytes(pool.size.bytes().size + 8))
+  division = noise.div_rem(pool.size) else panic("there are no designs to pick from")
+  division.remainder.add(nat(1))
 }
 
 // The unused designs in one row of `count`'s table, and how many are their own mirror image.
@@ -89,20 +109,6 @@ fn standard_forms(bowl: Bowl, all: [Ring]) -> Set<Ring> {
   var forms = Set<Ring>()
   for ring in all { _ = forms.add(bowl.symmetry.standard_form(ring)) }
   forms
-}
-
-fn shuffled_designs(pool: Selection, edit rng: Rng) -> List<Ring> {
-  var designs = List<Ring>()
-  pool.each_design(nat(1), pool.size, (_, ring) => designs.push(ring))
-  rng.shuffle(edit designs)
-  designs
-}
-
-// Returns a number from 1 to `max`. The eight extra bytes make the bias too small to matter.
-fn random_number(max: Nat, edit rng: Rng) -> Nat {
-  noise = Nat.from_bytes(rng.bytes(max.bytes().size + 8))
-  division = noise.div_rem(max) else panic("there are no designs to pick from")
-  division.remainder.add(nat(1))
 }
 
 type Picks { bowl: Bowl, choice: Choice, earlier: List<Ring>, picked: List<Ring>, forms: Set<Ring> }
