@@ -1,4 +1,5 @@
-// Groups a bowl's designs by how often they repeat, and counts those that match a choice.
+// Groups a bowl's designs by how often they repeat, and counts those that match a choice. A design
+// is called mirrored if it's its own mirror image.
 import big { Nat }
 import ./bowl { Bowl, Places }
 import ./burnside { Term, divide_exactly, divisors }
@@ -10,7 +11,7 @@ import ./rings { Motif }
 pub data Group {
   repeats: Places,
   designs: Nat,
-  mirrored: Nat?,  // How many are their own mirror image, if reflections count as the same design.
+  mirrored: Nat?,  // This is only counted if reflections are the same design.
 }
 
 pub type Census {
@@ -25,12 +26,7 @@ pub fn Census.new(bowl: Bowl) -> Census {
   graph = RingGraph(bowl)
   terms = burnside.terms(bowl, graph)
   total = burnside.average(terms)
-  var groups = group_by_repeats(bowl, graph, bowl.places)
-  if bowl.symmetry.has_reflections {
-    by_unit = mirrored_units(bowl, bowl.places)
-    for edit group in groups { group.mirrored = by_unit[bowl.places / group.repeats] }
-  }
-
+  groups = group_by_repeats(bowl, graph, bowl.places)
   if count_designs(groups) != total { panic("the groups don't add up to the total") }
   Census { terms, total, groups }
 }
@@ -65,20 +61,17 @@ fn count_in_rows(bowl: Bowl, choice: Choice, floor: [Motif]) -> Nat {
   count_designs(groups.filter(group => choice.has_row(group.repeats)))
 }
 
+// A mirrored design keeps a rule only if it keeps the rule's mirror image, and has the same
+// standard form whether reflections count or not. So this can act as if they did.
 fn count_mirrored_in_rows(bowl: Bowl, choice: Choice, floor: [Motif]) -> Nat {
+  reflecting = bowl.with_reflections()
+  sizes = unit_sizes(bowl.places, choice.longest_unit(bowl.places))
   var total = Nat.zero()
-  for unit, count in mirrored_units(bowl, choice.longest_unit(bowl.places), floor) {
+  for unit, count in mirrored_units(RingGraph(reflecting, floor), sizes) {
     if choice.has_row(bowl.places / unit) { total = total.add(count) }
   }
 
   total
-}
-
-// Counts the units of each size that are their own mirror image. Such a design keeps a rule only if
-// it keeps the rule's mirror image, and has the same standard form whether reflections count or
-// not. So this can act as if they did.
-fn mirrored_units(bowl: Bowl, longest_unit: Places, floor: [Motif] = [0]) -> Map<Places, Nat> {
-  reversible_units(RingGraph(bowl.with_reflections(), floor), unit_sizes(bowl.places, longest_unit))
 }
 
 fn unit_sizes(places: Places, longest: Places) -> List<Places> {
@@ -97,20 +90,19 @@ fn group_by_repeats(bowl: Bowl, graph: RingGraph, longest_unit: Places) -> List<
   })
 
   if not bowl.symmetry.has_reflections { return groups }
-  merge_reflections(groups, bowl.places, reversible_units(graph, sizes))
+  merge_reflections(groups, bowl.places, mirrored_units(graph, sizes))
 }
 
-// Designs pair up with their reflections, apart from the reversible ones.
+// Designs pair up with their reflections, apart from the mirrored ones.
 fn merge_reflections(groups: [Group], places: Places, by_unit: Map<Places, Nat>) -> List<Group> {
   groups.map(group => {
-    reversible = by_unit[places / group.repeats]
-    Group { ..group, designs: divide_exactly(group.designs.add(reversible), 2) }
+    mirrored = by_unit[places / group.repeats]
+    Group { ..group, designs: divide_exactly(group.designs.add(mirrored), 2), mirrored }
   })
 }
 
-// Counts the units of each size that a reflection only turns, by averaging over just the
-// reflections.
-fn reversible_units(graph: RingGraph, sizes: [Places]) -> Map<Places, Nat> {
+// Counts the mirrored units of each size, by averaging over just the reflections.
+fn mirrored_units(graph: RingGraph, sizes: [Places]) -> Map<Places, Nat> {
   without_repeats(sizes, size => burnside.average(burnside.reflection_terms(graph, size)))
 }
 
