@@ -1,8 +1,9 @@
 // Burnside's lemma: the number of distinct designs is the average, over the rim's symmetries, of
 // the number of rings that each leaves unchanged.
 import big { Nat }
-import ./bowl { Bowl, Places }
+import ./bowl { Places }
 import ./naturals { nat }
+import ./ring_counts { RingCounts }
 import ./ring_graph { Axis, RingGraph }
 
 pub type Move =
@@ -13,15 +14,14 @@ pub type Move =
 pub data Term { move: Move, symmetries: Size, unchanged: Nat }
 
 // Returns a term for every kind of symmetry that counts as giving the same design.
-pub fn terms(bowl: Bowl, graph: RingGraph) -> List<Term> {
-  rings_by_size = graph.rings_by_size(bowl.places)
-  turns = divisors(bowl.places).map(order => Term {
+pub fn terms(places: Places, counts: RingCounts) -> List<Term> {
+  turns = divisors(places).map(order => Term {
     move: :turn(order),
     symmetries: totient(order),
-    unchanged: rings_by_size[bowl.places / order],
+    unchanged: counts.by_size[places / order],
   })
 
-  if bowl.symmetry.has_reflections { turns + reflection_terms(graph, bowl.places) } else { turns }
+  if counts.mirror_graph is some(graph) { turns + reflection_terms(graph, places) } else { turns }
 }
 
 pub fn reflection_terms(graph: RingGraph, places: Places) -> List<Term> {

@@ -1,6 +1,9 @@
+import ./bowl { Bowl }
 import ./model { Sketch, plain_bowl }
 
-fn count(bowl: Bowl) -> Text { "{average(terms(bowl, RingGraph(bowl)))}" }
+fn terms_of(bowl: Bowl) -> List<Term> { terms(bowl.places, RingCounts(bowl, bowl.places)) }
+
+fn count(bowl: Bowl) -> Text { "{average(terms_of(bowl))}" }
 
 test "the count matches trying every ring" (sketch: Sketch) {
   bowl = sketch.bowl()
@@ -12,7 +15,7 @@ test "each term counts the allowed rings and their mirror images that it leaves 
 ) {
   bowl = sketch.bowl()
   rings = Set.of(model.designs(bowl).flat_map(design => model.views(bowl, design)))
-  for term in terms(bowl, RingGraph(bowl)) {
+  for term in terms_of(bowl) {
     unchanged = rings.count(ring => {
       (view, start) = match term.move {
         :turn(order) => (ring, ring.size / order)

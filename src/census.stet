@@ -4,6 +4,7 @@ import big { Nat }
 import ./bowl { Bowl, Places }
 import ./burnside { Term, divide_exactly, divisors }
 import ./choice { Choice }
+import ./ring_counts { RingCounts }
 import ./ring_graph { RingGraph }
 import ./rings { Motif }
 
@@ -23,10 +24,10 @@ pub type Census {
 
 // The total and the groups come from different formulas, so that each checks the other.
 pub fn Census.new(bowl: Bowl) -> Census {
-  graph = RingGraph(bowl)
-  terms = burnside.terms(bowl, graph)
+  counts = RingCounts(bowl, bowl.places)
+  terms = burnside.terms(bowl.places, counts)
   total = burnside.average(terms)
-  groups = group_by_repeats(bowl, graph, bowl.places)
+  groups = group_by_repeats(bowl.places, counts, bowl.places)
   if count_designs(groups) != total { panic("the groups don't add up to the total") }
   Census { terms, total, groups }
 }
@@ -42,7 +43,7 @@ fn count_designs(groups: [Group]) -> Nat {
 // Counts the designs that match, leaving out those before the floor, as a RingGraph does.
 pub fn count_matching(bowl: Bowl, choice: Choice, floor: [Motif] = [0]) -> Nat {
   if choice.is_everything() {
-    return burnside.average(burnside.terms(bowl, RingGraph(bowl, floor)))
+    return burnside.average(burnside.terms(bowl.places, RingCounts(bowl, bowl.places, floor)))
   }
 
   match choice.is_mirrored {
@@ -57,7 +58,8 @@ pub fn count_matching(bowl: Bowl, choice: Choice, floor: [Motif] = [0]) -> Nat {
 }
 
 fn count_in_rows(bowl: Bowl, choice: Choice, floor: [Motif]) -> Nat {
-  groups = group_by_repeats(bowl, RingGraph(bowl, floor), choice.longest_unit(bowl.places))
+  longest_unit = choice.longest_unit(bowl.places)
+  groups = group_by_repeats(bowl.places, RingCounts(bowl, longest_unit, floor), longest_unit)
   count_designs(groups.filter(group => choice.has_row(group.repeats)))
 }
 
@@ -67,7 +69,7 @@ fn count_mirrored_in_rows(bowl: Bowl, choice: Choice, floor: [Motif]) -> Nat {
   reflecting = bowl.with_reflections()
   sizes = unit_sizes(bowl.places, choice.longest_unit(bowl.places))
   var total = Nat.zero()
-  for unit, count in mirrored_units(RingGraph(reflecting, floor), sizes) {
+  for unit, count in mirrored_units(RingGraph(reflecting, floor, :two_way_mirrored), sizes) {
     if choice.has_row(bowl.places / unit) { total = total.add(count) }
   }
 
@@ -79,18 +81,17 @@ fn unit_sizes(places: Places, longest: Places) -> List<Places> {
 }
 
 // A design that repeats is a unit that doesn't, and that follows the rules as a ring of its own.
-fn group_by_repeats(bowl: Bowl, graph: RingGraph, longest_unit: Places) -> List<Group> {
-  sizes = unit_sizes(bowl.places, longest_unit)
-  rings_by_size = graph.rings_by_size(longest_unit)
-  rings = without_repeats(sizes, size => rings_by_size[size])
+fn group_by_repeats(places: Places, counts: RingCounts, longest_unit: Places) -> List<Group> {
+  sizes = unit_sizes(places, longest_unit)
+  rings = without_repeats(sizes, size => counts.by_size[size])
   groups = sizes.reversed().map(unit => Group {
-    repeats: bowl.places / unit,
+    repeats: places / unit,
     designs: divide_exactly(rings[unit], unit),
     mirrored: none,
   })
 
-  if not bowl.symmetry.has_reflections { return groups }
-  merge_reflections(groups, bowl.places, mirrored_units(graph, sizes))
+  graph = counts.mirror_graph else return groups
+  merge_reflections(groups, places, mirrored_units(graph, sizes))
 }
 
 // Designs pair up with their reflections, apart from the mirrored ones.

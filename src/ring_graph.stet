@@ -39,11 +39,19 @@ data State {
 }
 
 // Which rings a graph's walks are, and whether their mirror images are held to the floor too. A
-// ring with a one-way motif is only ever read clockwise, so no graph has both.
-table Scope         | has_one_way: Bool | reads_mirror: Bool {
+// one-way motif has a retired partner, and a two-way ring has no such motif. A ring that has one is
+// only ever read clockwise, so no row has both columns.
+//
+// - `all_clockwise` has every ring. It's all that a bowl needs if reflections are different
+//   designs.
+// - `two_way_mirrored` has the rings that can be stamped both ways round. It's for when reflections
+//   are the same design, and is the only graph that can count what a mirror leaves unchanged.
+// - `two_way_clockwise` is only there to be taken from `all_clockwise`, which leaves the rings that
+//   `two_way_mirrored` lacks.
+pub table Scope     | has_one_way: Bool | reads_mirror: Bool {
   all_clockwise     | true              | false
-  two_way_clockwise | false             | false
   two_way_mirrored  | false             | true
+  two_way_clockwise | false             | false
 }
 
 pub type RingGraph {
@@ -59,14 +67,8 @@ pub type RingGraph {
   after_mirror_gap: List<Node> = [],
 }
 
-// No design comes before the first motif, so by default none is left out.
-pub fn RingGraph.new(bowl: Bowl, floor: [Motif] = [0]) -> RingGraph {
-  scope: Scope = if bowl.symmetry.has_reflections { :two_way_mirrored } else { :all_clockwise }
-  build(bowl, Floor { word: copy floor }, scope)
-}
-
-fn build(bowl: Bowl, take floor: Floor, scope: Scope) -> RingGraph {
-  var built = RingGraph { bowl, floor, scope }
+pub fn RingGraph.new(bowl: Bowl, floor: [Motif], scope: Scope) -> RingGraph {
+  var built = RingGraph { bowl, floor: Floor { word: copy floor }, scope }
   built.add_stand_ins()
   built.add_hubs()
   if scope.reads_mirror { built.add_mirror_starts() }
@@ -74,25 +76,8 @@ fn build(bowl: Bowl, take floor: Floor, scope: Scope) -> RingGraph {
   built
 }
 
-// Returns how many rings there are of each size up to `places`, counting every rotation. If
-// reflections are the same design, it counts every mirror image too, even one that can't be
-// stamped, since Burnside's lemma needs every view of a design.
+// Returns how many of this graph's rings have each size up to `places`, counting every rotation.
 pub fn RingGraph.rings_by_size(self, places: Places) -> List<Nat> {
-  var counts = @closed_walks(places)
-  if not @bowl.symmetry.has_retired_reflections() { return counts }
-
-  // Each ring with a one-way motif counts once for itself, and once for its mirror image.
-  all = build(@bowl, @floor, :all_clockwise).closed_walks(places)
-  two_way = build(@bowl, @floor, :two_way_clockwise).closed_walks(places)
-  for size in 0..=places {
-    one_way = all[size].checked_sub(two_way[size]) else panic("fewer motifs made more rings")
-    counts[size] = counts[size].add(one_way).add(one_way)
-  }
-
-  counts
-}
-
-fn RingGraph.closed_walks(self, places: Places) -> List<Nat> {
   @graph.closed_walks(@hub_count, places)
 }
 
