@@ -110,9 +110,15 @@ pub fn Symmetry.standard_form(self, ring: [Motif]) -> Ring {
   forward = least_rotation(ring)
   if not @has_reflections { return forward }
   backward = least_rotation(@reflected(ring))
-  is_mirrored =
-    (@has_retired_motif(backward), backward[..]) < (@has_retired_motif(forward), forward[..])
-  if is_mirrored { backward } else { forward }
+  if @is_better_form(backward, forward) { backward } else { forward }
+}
+
+// A standard form goes on a card, so one that can be stamped wins, even if it's later in the
+// dictionary. That only matters when a mirror turns a motif into a retired one.
+fn Symmetry.is_better_form(self, form: Ring, other: Ring) -> Bool {
+  is_stampable = not @has_retired_motif(form)
+  is_other_stampable = not @has_retired_motif(other)
+  if is_stampable == is_other_stampable { form < other } else { is_stampable }
 }
 
 // A mirrored reading goes counterclockwise from its start, which counts from 0.
