@@ -39,8 +39,8 @@ data State {
 }
 
 // Which rings a graph's walks are, and whether their mirror images are held to the floor too. A
-// one-way motif has a retired partner, and a two-way ring has no such motif. A ring that has one is
-// only ever read clockwise, so no row has both columns.
+// one-way motif has a retired partner, and a two-way ring has no such motif. Any other ring is only
+// ever read clockwise, so no row is true in both columns.
 //
 // - `all_clockwise` has every ring. It's all that a bowl needs if reflections are different
 //   designs.

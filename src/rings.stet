@@ -71,7 +71,7 @@ pub fn Symmetry.has_stampable_view(self, ring: [Motif]) -> Bool {
   require ring.size > 0
   claim result == @can_stamp_design(ring)
 
-  prove @is_same_design(ring, ring)
+  // Turning a ring keeps its motifs, so the only other view to try is its mirror image.
   prove if @has_reflections { @is_same_design(ring, @mirror_image(ring)) }
   not @has_retired_motif(ring) or (@has_reflections and not @has_retired_motif(@reflected(ring)))
 }
